@@ -1,0 +1,23 @@
+# Notes
+
+## Open questions about the spec
+1. **Is the "stated angle span" a stretch of the curve, or the length of a sliding chord?** It's
+   taken as a stretch, in angle counted from the threshold, with both ends included. A gradient is
+   the step from one sample in it to the next.
+2. **What is the gradient where the angle doesn't advance?** Inside the span, torque that changes
+   at a standing angle is an infinite gradient and fails, and so does an angle that goes back. A
+   sample that only repeats the one before is harmless. That's the safer choice, but a controller
+   that samples faster than its encoder ticks has to hand over one sample for each angle.
+3. **Must the curve reach the end of the span?** No. The samples that are in the span are judged,
+   and the angle window says how far the bolt has to turn. A span with no gradient in it fails.
+4. **Does an overshoot that comes back fail?** No. The torque and angle limits are "final", so they
+   judge the last sample. The curve has to end at shut-off, before the tool lets go.
+
+## Rules that must always hold
+1. A joint passes only when every window passes.
+2. A joint whose torque never reaches the threshold fails.
+3. Angle is counted from the first sample at or above the threshold torque.
+4. A window is judged exactly. A reading on a limit passes, and one beyond it by any amount fails,
+   with no rounding of a gradient.
+5. A failure names the sample where the window was left.
+6. The spec lookup can't change the curve or the specs.
