@@ -1,3 +1,15 @@
+// 40 to 50 Nm, at 3 to 5 degrees past 10 Nm.
+const bolt = Spec {
+  final_torque: Limits { min: 4000, max: 5000 },
+  threshold_torque: 1000,
+  final_angle: Limits { min: 30, max: 50 },
+}
+
+// Each point is an angle and a torque.
+fn curve_of(points: [(Int, Int)]) -> List<Sample> {
+  points.map(((angle, torque)) => Sample { torque, angle })
+}
+
 // A curve that turns one degree from each sample to the next.
 fn by_degrees(torques: [Int]) -> List<Sample> {
   List.filled_by(torques.size, i => Sample { torque: torques[i], angle: 10 * i })
@@ -5,9 +17,7 @@ fn by_degrees(torques: [Int]) -> List<Sample> {
 
 fn failure(reason: Reason, sample: Size?) -> Verdict { :failed(Failure { reason, sample }) }
 
-fn torque_verdict(torques: [Int]) -> Verdict {
-  judge_torque(by_degrees(torques), Limits { min: 4000, max: 5000 })
-}
+fn torque_verdict(torques: [Int]) -> Verdict { judge(by_degrees(torques), bolt).torque }
 
 test "a final torque on a limit passes, and one a hundredth beyond it fails" {
   expect torque_verdict([0, each(4000, 4500, 5000)]) == :passed
@@ -31,4 +41,63 @@ test "a torque that never gets up to the window names the last sample" {
 
 test "an overshoot that comes back passes, since the limits are on the final torque" {
   expect torque_verdict([0, 6000, 4500]) == :passed
+}
+
+test "angle is counted from the first sample at or above the threshold" {
+  expect judge(by_degrees([0, 999, each(1000, 1001), 4500]), bolt).threshold_sample == 2
+  expect judge(by_degrees([1000, 4500]), bolt).threshold_sample == 0
+}
+
+test "a dip below the threshold doesn't start the count again" {
+  report = judge(by_degrees([0, 1000, 900, 1000, 4500]), bolt)
+  expect report.threshold_sample == 1 and report.angle == :passed
+}
+
+// The verdict on a curve that reaches the threshold at 720 degrees, and then has these angles.
+fn angle_verdict(counted: [Int]) -> Verdict {
+  var curve = curve_of([(0, 0), (7200, 1000)])
+  for angle in counted { curve.push(Sample { torque: 4500, angle: 7200 + angle }) }
+  judge(curve, bolt).angle
+}
+
+test "a final angle on a limit passes, and one a tenth beyond it fails" {
+  expect angle_verdict([each(30, 40, 50)]) == :passed
+  expect angle_verdict([29]) == failure(:too_low, 2)
+  expect angle_verdict([51]) == failure(:too_high, 2)
+}
+
+test "a wrong angle names the sample where the window was left" {
+  expect angle_verdict([50, 51, 90]) == failure(:too_high, 3)
+  expect angle_verdict([30, 29, 20]) == failure(:too_low, 3)
+  expect angle_verdict([10, 20, 25]) == failure(:too_low, 4)
+}
+
+test "an angle from before the threshold isn't mistaken for one in the window" {
+  report = judge(curve_of([(140, 0), (100, 1000), (110, 4500)]), bolt)
+  expect report.angle == failure(:too_low, 2)
+}
+
+test "an angle too large for an Int is still counted exactly" {
+  curve = curve_of([(Int.min_value(), 1000), (Int.max_value(), 4500)])
+  wide = Limits { min: Int.min_value(), max: Int.max_value() }
+  expect judge(curve, Spec { ..bolt, final_angle: wide }).angle == failure(:too_high, 1)
+}
+
+test "a joint that never reaches the threshold fails, even if its torque passes" {
+  report = judge(by_degrees([0, 1500, 3000, 4500]), Spec { ..bolt, threshold_torque: 4501 })
+  expect report.torque == :passed
+  expect report.angle == failure(:threshold_not_reached, 3)
+  expect report.threshold_sample is none and not report.passed()
+}
+
+test "an empty curve fails every window" {
+  report = judge([], bolt)
+  expect [report.torque, report.angle].all(verdict => verdict == failure(:empty_curve, none))
+  expect not report.passed()
+}
+
+test "a joint passes only when every window passes" {
+  expect judge(by_degrees([1000, 2000, 3000, 4000]), bolt).passed()
+  expect not judge(by_degrees([1000, 2000, 3000, 3999]), bolt).passed()
+  expect not judge(by_degrees([2000, 3000, 4000]), bolt).passed()
 }
