@@ -14,7 +14,22 @@ pub data Sample { torque: Int, angle: Int }
 // Both ends are allowed.
 pub data Limits { min: Int, max: Int }
 
-pub type Reason = too_low | too_high | threshold_not_reached | empty_curve
+// Within `span`, the torque has to rise by an amount within `rise` for each `per_angle` that the
+// bolt turns. So 8 to 12 Nm a degree is a rise of 800 to 1200 per 10.
+pub data GradientBand {
+  // Counted from the threshold, as the final angle is.
+  span: Limits,
+  rise: Limits,
+  per_angle: Int,
+}
+
+pub type Reason =
+  | too_low
+  | too_high
+  | turned_back
+  | no_gradient
+  | threshold_not_reached
+  | empty_curve
 
 // `sample` is where the window was left. It's none only if the curve has no samples to name.
 pub data Failure { reason: Reason, sample: Size? }
@@ -26,20 +41,22 @@ pub data Spec {
   threshold_torque: Int,
   // Counted from the first sample at or above the threshold torque.
   final_angle: Limits,
+  gradient: GradientBand,
 }
 
 pub data Report {
   torque: Verdict,
   angle: Verdict,
+  gradient: Verdict,
   // The sample that angle is counted from, or none if the torque never reached the threshold.
   threshold_sample: Size?,
 }
 
 // Whether the whole joint passed.
 pub fn Report.passed(self) -> Bool {
-  claim result == (@torque is :passed and @angle is :passed)
+  claim result == every verdict in [@torque, @angle, @gradient] { verdict is not :failed(_) }
 
-  @torque is :passed and @angle is :passed
+  @torque is :passed and @angle is :passed and @gradient is :passed
 }
 
 fn judge(curve: [Sample], windows: Spec) -> Report {
@@ -47,16 +64,21 @@ fn judge(curve: [Sample], windows: Spec) -> Report {
 
   if curve.is_empty() {
     empty: Verdict = :failed(Failure { reason: :empty_curve, sample: none })
-    return Report { torque: empty, angle: empty, threshold_sample: none }
+    return Report { torque: empty, angle: empty, gradient: empty, threshold_sample: none }
   }
 
   torque = judge_torque(curve, windows.final_torque)
   start = curve.find_where(sample => sample.torque >= windows.threshold_torque) else {
     unreached = failed_at(curve.size - 1, :threshold_not_reached)
-    return Report { torque, angle: unreached, threshold_sample: none }
+    return Report { torque, angle: unreached, gradient: unreached, threshold_sample: none }
   }
 
-  Report { torque, angle: judge_angle(curve, start, windows.final_angle), threshold_sample: start }
+  Report {
+    torque,
+    angle: judge_angle(curve, start, windows.final_angle),
+    gradient: judge_gradient(curve, start, windows.gradient),
+    threshold_sample: start,
+  }
 }
 
 fn failed_at(sample: Size, reason: Reason) -> Verdict { :failed(Failure { reason, sample }) }
@@ -105,6 +127,50 @@ fn judge_final(
   }
 }
 
+// Judges every step from the first sample in the span to the last. A sample that strays out of the
+// span between those two is judged with them, or a jump in the angle could hide a fault.
+fn judge_gradient(curve: [Sample], start: Size, band: GradientBand) -> Verdict {
+  require start < curve.size
+
+  claim is_gradient_verdict(result, curve, start, band)
+
+  origin = curve[start]
+  var first = start, end = curve.size
+  while first < end and not band.span.has(turn(origin, curve[first])) { first += 1 }
+  while first < end and not band.span.has(turn(origin, curve[end - 1])) { end -= 1 }
+
+  for at in first + 1..end {
+    invariant every i in first + 1..at { is_in_band(curve[i - 1], curve[i], band) }
+    invariant every i in first..min(at, end) {
+      curve[first].angle <= curve[i].angle <= curve[at - 1].angle
+    }
+
+    if step_fault(curve[at - 1], curve[at], band) is some(reason) { return failed_at(at, reason) }
+  }
+
+  if first < end and curve[first].angle < curve[end - 1].angle { return :passed }
+
+  // Nothing was measured, and that mustn't count as a pass.
+  for at in start..curve.size {
+    if turn(origin, curve[at]) > band.span.max { return failed_at(at, :no_gradient) }
+  }
+
+  failed_at(curve.size - 1, :no_gradient)
+}
+
+fn Limits.has(self, reading: i128) -> Bool { @min <= reading <= @max }
+
+// Compares rise / run with the band by cross-multiplying, so nothing is rounded. At a standing
+// angle that allows no change of torque at all.
+fn step_fault(from: Sample, to: Sample, band: GradientBand) -> Reason? {
+  run = turn(from, to)
+  if run < 0 { return :turned_back }
+  scaled_rise = (i128(to.torque) - from.torque) * band.per_angle
+  if scaled_rise < run * band.rise.min { return :too_low }
+  if scaled_rise > run * band.rise.max { return :too_high }
+  none
+}
+
 // The claims above are written in these terms. They share no code with what they check.
 
 spec fn is_report_of(report: Report, curve: [Sample], windows: Spec) -> Bool {
@@ -112,15 +178,18 @@ spec fn is_report_of(report: Report, curve: [Sample], windows: Spec) -> Bool {
     return report.threshold_sample is none
       and is_failure(report.torque, :empty_curve, none)
       and is_failure(report.angle, :empty_curve, none)
+      and is_failure(report.gradient, :empty_curve, none)
   }
 
   is_final_verdict(report.torque, curve.map(sample => sample.torque), 0, windows.final_torque)
     and if report.threshold_sample is some(start) {
       is_threshold_sample(curve, start, windows.threshold_torque)
         and is_final_verdict(report.angle, counted_angles(curve, start), start, windows.final_angle)
+        and is_gradient_verdict(report.gradient, curve, start, windows.gradient)
     } else {
       (every sample in curve { sample.torque < windows.threshold_torque })
         and is_failure(report.angle, :threshold_not_reached, curve.size - 1)
+        and is_failure(report.gradient, :threshold_not_reached, curve.size - 1)
     }
 }
 
@@ -151,6 +220,78 @@ spec fn is_final_verdict(verdict: Verdict, readings: [Int], start: Int, limits: 
     :too_low => (every i in at..readings.size { readings[i] < limits.min })
       and ((at > start and readings[at - 1] >= limits.min)
         or (at == last and every i in start..last { readings[i] < limits.min }))
+    else => false
+  }
+}
+
+// What the gradient window has to say, when angle is counted from the sample at `start`.
+spec fn is_gradient_verdict(
+  verdict: Verdict,
+  curve: [Sample],
+  start: Int,
+  band: GradientBand,
+) -> Bool {
+  :failed(failure) = verdict
+    else return keeps_to_band(curve, start, band, curve.size)
+      and has_gradient(curve, start, band.span)
+
+  at = failure.sample else return false
+  0 <= start <= at < curve.size
+    and if failure.reason is :no_gradient {
+      keeps_to_band(curve, start, band, curve.size)
+        and not has_gradient(curve, start, band.span)
+        and (every i in start..at { curve[i].angle - curve[start].angle <= band.span.max })
+        and (at == curve.size - 1 or curve[at].angle - curve[start].angle > band.span.max)
+    } else {
+      at > start
+        and is_step_in_span(curve, start, band.span, at)
+        and keeps_to_band(curve, start, band, at)
+        and is_step_fault(failure.reason, curve[at - 1], curve[at], band)
+    }
+}
+
+spec fn is_in_span(curve: [Sample], start: Int, span: Limits, at: Int) -> Bool {
+  0 <= start <= at < curve.size and span.min <= curve[at].angle - curve[start].angle <= span.max
+}
+
+// Whether the step that ends at sample `at` lies between two samples that are in the span.
+spec fn is_step_in_span(curve: [Sample], start: Int, span: Limits, at: Int) -> Bool {
+  (any i in 0..at { is_in_span(curve, start, span, i) })
+    and any i in at..curve.size { is_in_span(curve, start, span, i) }
+}
+
+// Whether the bolt turned forward between two samples in the span.
+spec fn has_gradient(curve: [Sample], start: Int, span: Limits) -> Bool {
+  any j in 0..curve.size {
+    any i in 0..j {
+      is_in_span(curve, start, span, i)
+        and is_in_span(curve, start, span, j)
+        and curve[i].angle < curve[j].angle
+    }
+  }
+}
+
+// Whether each step in the span is in the band, among the first `count` samples.
+spec fn keeps_to_band(curve: [Sample], start: Int, band: GradientBand, count: Int) -> Bool {
+  every at in 1..min(count, curve.size) {
+    if is_step_in_span(curve, start, band.span, at) { is_in_band(curve[at - 1], curve[at], band) }
+  }
+}
+
+// rise.min / per_angle <= rise / run <= rise.max / per_angle, in unlimited integers.
+spec fn is_in_band(from: Sample, to: Sample, band: GradientBand) -> Bool {
+  run = to.angle - from.angle
+  rise = to.torque - from.torque
+  run >= 0 and run * band.rise.min <= rise * band.per_angle <= run * band.rise.max
+}
+
+spec fn is_step_fault(reason: Reason, from: Sample, to: Sample, band: GradientBand) -> Bool {
+  run = to.angle - from.angle
+  rise = to.torque - from.torque
+  match reason {
+    :turned_back => run < 0
+    :too_low => run >= 0 and rise * band.per_angle < run * band.rise.min
+    :too_high => run >= 0 and rise * band.per_angle > run * band.rise.max
     else => false
   }
 }

@@ -1,8 +1,13 @@
-// 40 to 50 Nm, at 3 to 5 degrees past 10 Nm.
+// 40 to 50 Nm, at 3 to 5 degrees past 10 Nm, rising by 8 to 12 Nm a degree from 1 to 3 degrees.
 const bolt = Spec {
   final_torque: Limits { min: 4000, max: 5000 },
   threshold_torque: 1000,
   final_angle: Limits { min: 30, max: 50 },
+  gradient: GradientBand {
+    span: Limits { min: 10, max: 30 },
+    rise: Limits { min: 800, max: 1200 },
+    per_angle: 10,
+  },
 }
 
 // Each point is an angle and a torque.
@@ -87,12 +92,15 @@ test "a joint that never reaches the threshold fails, even if its torque passes"
   report = judge(by_degrees([0, 1500, 3000, 4500]), Spec { ..bolt, threshold_torque: 4501 })
   expect report.torque == :passed
   expect report.angle == failure(:threshold_not_reached, 3)
+  expect report.gradient == failure(:threshold_not_reached, 3)
   expect report.threshold_sample is none and not report.passed()
 }
 
 test "an empty curve fails every window" {
   report = judge([], bolt)
-  expect [report.torque, report.angle].all(verdict => verdict == failure(:empty_curve, none))
+  expect [report.torque, report.angle, report.gradient].all(
+    verdict => verdict == failure(:empty_curve, none)
+  )
   expect not report.passed()
 }
 
@@ -100,4 +108,75 @@ test "a joint passes only when every window passes" {
   expect judge(by_degrees([1000, 2000, 3000, 4000]), bolt).passed()
   expect not judge(by_degrees([1000, 2000, 3000, 3999]), bolt).passed()
   expect not judge(by_degrees([2000, 3000, 4000]), bolt).passed()
+  expect not judge(by_degrees([1000, 2000, 2100, 4000]), bolt).passed()
+}
+
+// The verdict on a curve that reaches the threshold at sample 0, and goes on through these points.
+fn gradient_verdict(points: [(Int, Int)], band: GradientBand = bolt.gradient) -> Verdict {
+  judge(curve_of([(0, 1000)]) + curve_of(points), Spec { ..bolt, gradient: band }).gradient
+}
+
+test "a gradient on a limit passes, and one beyond it by any amount fails" {
+  expect gradient_verdict([(10, 2000), (30, each(3600, 4400))]) == :passed
+  expect gradient_verdict([(10, 2000), (30, 3599)]) == failure(:too_low, 2)
+  expect gradient_verdict([(10, 2000), (30, 4401)]) == failure(:too_high, 2)
+}
+
+test "a gradient that no decimal can hold is compared exactly" {
+  third = GradientBand { ..bolt.gradient, rise: Limits { min: 1, max: 1 }, per_angle: 3 }
+  expect gradient_verdict([(10, 2000), (16, 2002)], third) == :passed
+  expect gradient_verdict([(10, 2000), (17, 2002)], third) == failure(:too_low, 2)
+  expect gradient_verdict([(10, 2000), (15, 2002)], third) == failure(:too_high, 2)
+}
+
+test "a gradient is exact at the ends of an Int" {
+  top = Int.max_value()
+  band = GradientBand {
+    span: Limits { min: 1, max: top },
+    rise: Limits { min: top, max: top },
+    per_angle: top,
+  }
+
+  expect gradient_verdict([(1, 1), (top, top)], band) == :passed
+  expect gradient_verdict([(1, 0), (top, top)], band) == failure(:too_high, 2)
+  expect gradient_verdict([(1, top), (top, Int.min_value())], band) == failure(:too_low, 2)
+}
+
+test "a slip fails at its first bad step, even if the span's average is in the band" {
+  expect gradient_verdict([(10, 2000), (15, 2500), (20, 2400), (30, 4000)]) == failure(:too_low, 3)
+}
+
+test "a step across an end of the span isn't judged or interpolated" {
+  expect gradient_verdict([(9, 9000), (11, 2000), (29, 3800), (31, 0)]) == :passed
+}
+
+test "the span is counted from the threshold, and takes no sample from before it" {
+  curve = curve_of([(520, 0), (500, 1000), (510, 2000), (530, 4000), (540, 4001)])
+  expect judge(curve, bolt).gradient == :passed
+}
+
+test "a curve that ends inside the span is judged as far as it goes" {
+  expect gradient_verdict([(10, 2000), (20, 3000)]) == :passed
+}
+
+test "a span with no gradient in it fails where the curve passed it or stopped" {
+  expect gradient_verdict([(9, 1900), (31, 4100), (40, 5000)]) == failure(:no_gradient, 2)
+  expect gradient_verdict([(20, 3000), (31, 4100), (40, 5000)]) == failure(:no_gradient, 2)
+  expect gradient_verdict([(20, 3000), (20, 3000)]) == failure(:no_gradient, 2)
+  expect gradient_verdict([(5, 1500)]) == failure(:no_gradient, 1)
+}
+
+test "at a standing angle, only a repeated sample passes" {
+  expect gradient_verdict([(10, 2000), (10, 2000), (20, 3000)]) == :passed
+  expect gradient_verdict([(10, 2000), (10, 2001), (20, 3000)]) == failure(:too_high, 2)
+  expect gradient_verdict([(10, 2000), (10, 1999), (20, 3000)]) == failure(:too_low, 2)
+}
+
+test "turning back in the span fails, even along a good gradient" {
+  expect gradient_verdict([(10, 2000), (20, 3000), (15, 2500)]) == failure(:turned_back, 3)
+}
+
+test "a sample that strays out of the span can't hide a drop in torque" {
+  stray = gradient_verdict([(10, 2000), (15, 2500), (35, 4500), (20, 100), (30, 1100)])
+  expect stray == failure(:turned_back, 4)
 }
