@@ -59,9 +59,60 @@ pub fn Report.passed(self) -> Bool {
   @torque is :passed and @angle is :passed and @gradient is :passed
 }
 
-fn judge(curve: [Sample], windows: Spec) -> Report {
-  claim is_report_of(result, curve, windows)
+// Why a joint couldn't be judged. It's the spec that's at fault, and not the bolt, so this is kept
+// apart from a failed verdict.
+pub type SpecError =
+  | unknown_joint
+  | torque_limits
+  | angle_limits
+  | gradient_span
+  | gradient_rise
+  | gradient_per_angle
 
+SpecError is Shown {
+  fn text(self) -> Text {
+    match self {
+      :unknown_joint => "there's no spec for this joint"
+      :torque_limits => "the final torque's min is above its max"
+      :angle_limits => "the final angle's min is above its max"
+      :gradient_span => "the gradient's span has to start at 0 or later, and end after it starts"
+      :gradient_rise => "the gradient's min rise is above its max"
+      :gradient_per_angle => "the gradient's per_angle has to be at least 1"
+    }
+  }
+}
+
+// Asks `lookup` once for the joint's windows, and judges the curve by them. The lookup returns none
+// for a joint that it doesn't know, and a failure of its own is passed on.
+pub fn evaluate<E>(
+  curve: [Sample],
+  joint_id: Str,
+  lookup: readonly fn(Str) -> Spec? fails E,
+) -> Report fails SpecError | E {
+  windows = lookup(joint_id) else fail SpecError.unknown_joint
+  judge(curve, windows)
+}
+
+// Refuses a spec that makes no sense. `evaluate` does this too, but a caller can do it sooner, when
+// it loads its specs.
+pub fn Spec.check(self) fails SpecError {
+  claim succeeds == is_sound(self)
+
+  if @final_torque.min > @final_torque.max { fail :torque_limits }
+  if @final_angle.min > @final_angle.max { fail :angle_limits }
+
+  // A span that began before the threshold would seem to watch samples that aren't judged.
+  if @gradient.span.min < 0 or @gradient.span.min >= @gradient.span.max { fail :gradient_span }
+  if @gradient.rise.min > @gradient.rise.max { fail :gradient_rise }
+  if @gradient.per_angle < 1 { fail :gradient_per_angle }
+}
+
+// Judges the curve by windows that the caller already has.
+pub fn judge(curve: [Sample], windows: Spec) -> Report fails SpecError {
+  claim succeeds == is_sound(windows)
+  claim if succeeds { is_report_of(result, curve, windows) }
+
+  windows.check()
   if curve.is_empty() {
     empty: Verdict = :failed(Failure { reason: :empty_curve, sample: none })
     return Report { torque: empty, angle: empty, gradient: empty, threshold_sample: none }
@@ -172,6 +223,15 @@ fn step_fault(from: Sample, to: Sample, band: GradientBand) -> Reason? {
 }
 
 // The claims above are written in these terms. They share no code with what they check.
+
+spec fn is_sound(windows: Spec) -> Bool {
+  band = windows.gradient
+  0 <= band.span.min < band.span.max
+    and band.per_angle > 0
+    and every limits in [windows.final_torque, windows.final_angle, band.rise] {
+      limits.min <= limits.max
+    }
+}
 
 spec fn is_report_of(report: Report, curve: [Sample], windows: Spec) -> Bool {
   if curve.size == 0 {

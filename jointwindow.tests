@@ -180,3 +180,63 @@ test "a sample that strays out of the span can't hide a drop in torque" {
   stray = gradient_verdict([(10, 2000), (15, 2500), (35, 4500), (20, 100), (30, 1100)])
   expect stray == failure(:turned_back, 4)
 }
+
+const good_curve = by_degrees([0, 1000, 2000, 3000, 4000])
+
+test "a curve is judged by the spec of its own joint" {
+  stiffer = Spec { ..bolt, final_torque: Limits { min: 4500, max: 5000 } }
+  specs = Map<Text, Spec>.of_pairs([("head", bolt), ("sump", stiffer)])
+  expect evaluate(good_curve, "head", id => specs.get(id)).passed()
+  expect evaluate(good_curve, "sump", id => specs.get(id)).torque == failure(:too_low, 4)
+  expect evaluate(good_curve, "hub", id => specs.get(id)) fails SpecError.unknown_joint
+}
+
+port Joints {
+  find(id: Str) readonly -> Spec?
+}
+
+type FakeJoints {}
+
+FakeJoints is Joints {
+  fn find(self, _id: Str) -> Spec? { bolt }
+}
+
+test "a lookup can read joint data through a port, and is asked once" with Joints = FakeJoints {} {
+  expect evaluate(good_curve, "head", id => Joints.find(id)).passed()
+  expect Joints.find.calls.map(call => call.args.id) == ["head"]
+}
+
+data Offline {}
+
+fn offline_lookup(_id: Str) -> Spec? { fail Offline {} }
+
+test "a lookup's own failure reaches the caller" {
+  expect evaluate(good_curve, "head", offline_lookup) fails Offline {}
+}
+
+fn refusal(windows: Spec) -> SpecError? {
+  _ = evaluate(good_curve, "head", _ => windows) catch e { return e }
+  none
+}
+
+test "a spec that makes no sense is refused, and not blamed on the bolt" {
+  crossed = Limits { min: 11, max: 10 }
+  band = bolt.gradient
+  expect refusal(Spec { ..bolt, final_torque: crossed }) == :torque_limits
+  expect refusal(Spec { ..bolt, final_angle: crossed }) == :angle_limits
+  expect refusal(Spec { ..bolt, gradient: GradientBand { ..band, rise: crossed } })
+    == :gradient_rise
+
+  span = each(crossed, Limits { min: 10, max: 10 }, Limits { min: -1, max: 10 })
+  expect refusal(Spec { ..bolt, gradient: GradientBand { ..band, span } }) == :gradient_span
+
+  per_angle = each(0, -10)
+  expect refusal(Spec { ..bolt, gradient: GradientBand { ..band, per_angle } })
+    == :gradient_per_angle
+}
+
+test "the narrowest windows are accepted" {
+  point = Limits { min: 7, max: 7 }
+  gradient = GradientBand { span: Limits { min: 0, max: 1 }, rise: point, per_angle: 1 }
+  expect refusal(Spec { ..bolt, final_torque: point, final_angle: point, gradient }) is none
+}
