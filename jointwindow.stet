@@ -224,7 +224,7 @@ fn step_fault(from: Sample, to: Sample, band: GradientBand) -> Reason? {
 
 // The claims above are written in these terms. They share no code with what they check.
 
-spec fn is_sound(windows: Spec) -> Bool {
+internal spec fn is_sound(windows: Spec) -> Bool {
   band = windows.gradient
   0 <= band.span.min < band.span.max
     and band.per_angle > 0
@@ -233,7 +233,7 @@ spec fn is_sound(windows: Spec) -> Bool {
     }
 }
 
-spec fn is_report_of(report: Report, curve: [Sample], windows: Spec) -> Bool {
+internal spec fn is_report_of(report: Report, curve: [Sample], windows: Spec) -> Bool {
   if curve.size == 0 {
     return report.threshold_sample is none
       and is_failure(report.torque, :empty_curve, none)
