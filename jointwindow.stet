@@ -23,18 +23,27 @@ pub data GradientBand {
   per_angle: Int,
 }
 
-pub type Reason =
-  | too_low
-  | too_high
-  | turned_back
-  | no_gradient
-  | threshold_not_reached
-  | empty_curve
+pub table Reason        | description: Str {
+  too_low               | "too low"
+  too_high              | "too high"
+  turned_back           | "turned back"
+  no_gradient           | "no gradient in the span"
+  threshold_not_reached | "threshold torque not reached"
+  empty_curve           | "the curve has no samples"
+}
 
 // `sample` is where the window was left. It's none only if the curve has no samples to name.
 pub data Failure { reason: Reason, sample: Size? }
 
 pub type Verdict = passed | failed(Failure)
+
+Verdict is Shown {
+  fn text(self) -> Text {
+    :failed(failure) = self else return "pass"
+    sample = failure.sample else return "fail: {failure.reason.description}"
+    "fail at sample {sample}: {failure.reason.description}"
+  }
+}
 
 pub data Spec {
   final_torque: Limits,

@@ -240,3 +240,9 @@ test "the narrowest windows are accepted" {
   gradient = GradientBand { span: Limits { min: 0, max: 1 }, rise: point, per_angle: 1 }
   expect refusal(Spec { ..bolt, final_torque: point, final_angle: point, gradient }) is none
 }
+
+test "a verdict prints with its sample and its reason" {
+  expect "{Verdict.passed}" == "pass"
+  expect "{failure(:too_high, 7)}" == "fail at sample 7: too high"
+  expect "{failure(:empty_curve, none)}" == "fail: the curve has no samples"
+}
