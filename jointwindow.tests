@@ -246,3 +246,53 @@ test "a verdict prints with its sample and its reason" {
   expect "{failure(:too_high, 7)}" == "fail at sample 7: too high"
   expect "{failure(:empty_curve, none)}" == "fail: the curve has no samples"
 }
+
+test "a fault deep in a curve of a million samples is named exactly" {
+  size = 1_000_000
+  var curve = List.filled_by(size, i => Sample { torque: 3 * i, angle: i })
+  long = Spec {
+    final_torque: Limits { min: 0, max: 3 * size },
+    threshold_torque: 1000,
+    final_angle: Limits { min: 0, max: size },
+    gradient: GradientBand {
+      span: Limits { min: 0, max: size },
+      rise: Limits { min: 3, max: 3 },
+      per_angle: 1,
+    },
+  }
+
+  expect judge(curve, long).passed()
+  curve[987_654].torque += 1
+  expect judge(curve, long).gradient == failure(:too_high, 987_654)
+}
+
+// Small numbers, so that generated samples often land on a limit or on each other.
+type Small = Int where 0 <= it <= 6
+
+const small = Spec {
+  final_torque: Limits { min: 3, max: 5 },
+  threshold_torque: 2,
+  final_angle: Limits { min: 2, max: 4 },
+  gradient: GradientBand {
+    span: Limits { min: 1, max: 4 },
+    rise: Limits { min: 1, max: 4 },
+    per_angle: 2,
+  },
+}
+
+test "neither the encoder's zero nor the run-down before the threshold changes a pass" (
+  points: List<(Small, Small)>,
+  zero: i32,
+  run_down_angle: Int,
+) {
+  curve = points.map(((angle, torque)) => Sample { torque, angle })
+  var moved: List<Sample> = [Sample { torque: 1, angle: run_down_angle }]
+  for sample in curve { moved.push(Sample { ..sample, angle: sample.angle + zero }) }
+
+  plain = judge(curve, small)
+  report = judge(moved, small)
+  expect report.threshold_sample == plain.threshold_sample.map(at => at + 1)
+  expect (report.torque is :passed) == (plain.torque is :passed)
+  expect (report.angle is :passed) == (plain.angle is :passed)
+  expect (report.gradient is :passed) == (plain.gradient is :passed)
+}
