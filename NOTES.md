@@ -4,10 +4,10 @@
 1. **Is the "stated angle span" a stretch of the curve, or the length of a sliding chord?** It's
    taken as a stretch, in angle counted from the threshold, with both ends included. A gradient is
    the step from one sample in it to the next.
-2. **What is the gradient where the angle doesn't advance?** Inside the span, torque that changes
-   at a standing angle is an infinite gradient and fails, and so does an angle that goes back. A
-   sample that only repeats the one before is harmless. That's the safer choice, but a controller
-   that samples faster than its encoder ticks has to hand over one sample for each angle.
+2. **What is the gradient where the angle doesn't advance?** Between the span's first sample and its
+   last, torque that changes at a standing angle is an infinite gradient and fails, and so does an
+   angle that goes back. That's the safer choice, but a controller that samples faster than its
+   encoder ticks has to hand over one sample for each angle.
 3. **Must the curve reach the end of the span?** No. The samples that are in the span are judged,
    and the angle window says how far the bolt has to turn. A span with no gradient in it fails.
 4. **Does an overshoot that comes back fail?** No. The torque and angle limits are "final", so they
@@ -21,3 +21,10 @@
    with no rounding of a gradient.
 5. A failure names the sample where the window was left.
 6. The spec lookup can't change the curve or the specs.
+
+## Other rules
+- A spec is refused if a `min` is above its `max`, if `per_angle` is below 1, or if the span starts
+  below 0 or doesn't end after it starts. The first fault is reported, in the order of `SpecError`.
+- A sample that only repeats the one before it doesn't fail the gradient.
+- The torque window is still judged when the threshold is never reached.
+- A dip below the threshold doesn't start the count of angle again.
