@@ -201,6 +201,8 @@ fn judge_gradient(curve: [Sample], start: Size, band: GradientBand) -> Verdict {
 
   for at in first + 1..end {
     invariant every i in first + 1..at { is_in_band(curve[i - 1], curve[i], band) }
+
+    // No step has gone back, so the two ends alone tell whether the bolt turned in the span.
     invariant every i in first..min(at, end) {
       curve[first].angle <= curve[i].angle <= curve[at - 1].angle
     }
