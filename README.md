@@ -82,10 +82,10 @@ For every curve and every spec, over the whole range of an Int:
 - Each window passes or fails exactly as described above, with the reason and the sample in the table.
 - In a joint that passed, the gradient between any two samples in the span is in the band, however
   far apart they are.
-- `judge` refuses a spec exactly when it makes no sense (NOTES.md lists the cases).
+- `judge` refuses a spec exactly when it makes no sense, and for its first fault in the order of
+  `SpecError` (NOTES.md lists the cases).
 - With a lookup in a Map, `evaluate` judges a curve by its own joint's spec, and fails if there's none.
 - The package's own code never panics or overflows, and always finishes.
 
 The compiler enforces that the lookup only reads. These are only tested: other kinds of lookup, that
-the lookup is asked once, that its failures are passed on, which `SpecError` you get, and the printed
-text of a verdict.
+the lookup is asked once, that its failures are passed on, and the printed text of a verdict.

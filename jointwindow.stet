@@ -69,7 +69,7 @@ pub fn Report.passed(self) -> Bool {
 }
 
 // Why a joint couldn't be judged. It's the spec that's at fault, and not the bolt, so this is kept
-// apart from a failed verdict.
+// apart from a failed verdict. A spec with several faults gets the one that comes first here.
 pub type SpecError =
   | unknown_joint
   | torque_limits
@@ -106,6 +106,7 @@ pub fn evaluate<E>(
 // it loads its specs.
 pub fn Spec.check(self) fails SpecError {
   claim succeeds == is_sound(self)
+  claim if fails problem { is_first_fault(self, problem) }
 
   if @final_torque.min > @final_torque.max { fail :torque_limits }
   if @final_angle.min > @final_angle.max { fail :angle_limits }
@@ -119,6 +120,7 @@ pub fn Spec.check(self) fails SpecError {
 // Judges the curve by windows that the caller already has.
 pub fn judge(curve: [Sample], windows: Spec) -> Report fails SpecError {
   claim succeeds == is_sound(windows)
+  claim if fails problem { is_first_fault(windows, problem) }
   claim if succeeds { is_report_of(result, curve, windows) }
 
   windows.check()
@@ -242,6 +244,25 @@ internal spec fn is_sound(windows: Spec) -> Bool {
     and every limits in [windows.final_torque, windows.final_angle, band.rise] {
       limits.min <= limits.max
     }
+}
+
+// Whether the spec has this fault, and none that comes before it in SpecError.
+internal spec fn is_first_fault(windows: Spec, problem: SpecError) -> Bool {
+  has_fault(windows, problem) and every other: SpecError {
+    if has_fault(windows, other) { Int(problem) <= Int(other) }
+  }
+}
+
+spec fn has_fault(windows: Spec, problem: SpecError) -> Bool {
+  band = windows.gradient
+  match problem {
+    :unknown_joint => false
+    :torque_limits => not (windows.final_torque.min <= windows.final_torque.max)
+    :angle_limits => not (windows.final_angle.min <= windows.final_angle.max)
+    :gradient_span => not (0 <= band.span.min < band.span.max)
+    :gradient_rise => not (band.rise.min <= band.rise.max)
+    :gradient_per_angle => not (band.per_angle > 0)
+  }
 }
 
 internal spec fn is_report_of(report: Report, curve: [Sample], windows: Spec) -> Bool {

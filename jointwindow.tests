@@ -235,6 +235,28 @@ test "a spec that makes no sense is refused, and not blamed on the bolt" {
     == :gradient_per_angle
 }
 
+test "a spec with several faults is refused for the first, until each is mended in turn" {
+  crossed = Limits { min: 11, max: 10 }
+  var windows = Spec {
+    ..bolt,
+    final_torque: crossed,
+    final_angle: crossed,
+    gradient: GradientBand { span: crossed, rise: crossed, per_angle: 0 },
+  }
+
+  expect refusal(windows) == :torque_limits
+  windows.final_torque = bolt.final_torque
+  expect refusal(windows) == :angle_limits
+  windows.final_angle = bolt.final_angle
+  expect refusal(windows) == :gradient_span
+  windows.gradient.span = bolt.gradient.span
+  expect refusal(windows) == :gradient_rise
+  windows.gradient.rise = bolt.gradient.rise
+  expect refusal(windows) == :gradient_per_angle
+  windows.gradient.per_angle = bolt.gradient.per_angle
+  expect refusal(windows) is none
+}
+
 test "the narrowest windows are accepted" {
   point = Limits { min: 7, max: 7 }
   gradient = GradientBand { span: Limits { min: 0, max: 1 }, rise: point, per_angle: 1 }
