@@ -84,8 +84,8 @@ For every curve and every spec, over the whole range of an Int:
   far apart they are.
 - `judge` refuses a spec exactly when it makes no sense, and for its first fault in the order of
   `SpecError` (NOTES.md lists the cases).
-- With a lookup in a Map, `evaluate` judges a curve by its own joint's spec, and fails if there's none.
+- `evaluate` asks the lookup exactly once, for the joint that you named, and judges the curve by that
+  answer. It fails with `:unknown_joint` if there's no spec, and passes on the lookup's own failure.
 - The package's own code never panics or overflows, and always finishes.
 
-The compiler enforces that the lookup only reads. These are only tested: other kinds of lookup, that
-the lookup is asked once, that its failures are passed on, and the printed text of a verdict.
+The compiler enforces that the lookup only reads. The printed text of a verdict is only tested.

@@ -206,6 +206,12 @@ test "a lookup can read joint data through a port, and is asked once" with Joint
   expect Joints.find.calls.map(call => call.args.id) == ["head"]
 }
 
+test "a lookup isn't asked again when it has no spec, or a bad one" with Joints = FakeJoints {} {
+  Joints.find.answer_next(each(none, Spec { ..bolt, final_angle: Limits { min: 1, max: 0 } }))
+  expect evaluate(good_curve, "head", id => Joints.find(id)) fails
+  expect Joints.find.calls.size == 1
+}
+
 data Offline {}
 
 fn offline_lookup(_id: Str) -> Spec? { fail Offline {} }

@@ -1,6 +1,6 @@
 // What must never happen on the line, in a quality engineer's terms and by the public calls alone.
 // This file is only here for its proofs, and the package's users can't import it.
-import ./jointwindow { GradientBand, Report, Sample, Spec, evaluate, judge }
+import ./jointwindow { GradientBand, Report, Sample, Spec, SpecError, evaluate, judge }
 
 // A bolt that's loose, overtightened or never snug isn't let through.
 pub fn is_let_through(curve: [Sample], windows: Spec) -> Bool {
@@ -54,8 +54,7 @@ proof fn steps_add_up(curve: [Sample], band: GradientBand, from: Int, to: Int) {
   if from < to { steps_add_up(curve, band, from, to - 1) }
 }
 
-// A joint is never judged by another joint's spec, or without one. A claim can't speak of every
-// lookup, so this one is about a lookup in a Map.
+// A joint is never judged by another joint's spec, or without one.
 pub fn evaluate_in(specs: Map<Text, Spec>, curve: [Sample], joint_id: Str) -> Report {
   claim if specs.get(joint_id) is some(windows) {
     succeeds == jointwindow.is_sound(windows)
@@ -65,4 +64,35 @@ pub fn evaluate_in(specs: Map<Text, Spec>, curve: [Sample], joint_id: Str) -> Re
   }
 
   evaluate(curve, joint_id, id => specs.get(id))
+}
+
+// A claim can't name the calls of a function parameter. So this port stands for a caller's lookup,
+// and the proof has to allow for every answer that it could give.
+pub port Lookup {
+  find(id: Str) readonly -> Spec? fails LookupFailure
+}
+
+pub data LookupFailure { code: Int }
+
+// Whatever the lookup answers, it's asked once, for this joint, and that answer alone decides.
+pub fn evaluate_by_port(curve: [Sample], joint_id: Str) -> Report {
+  claim Lookup.find.calls.size == 1
+  claim before Lookup.find(id) { id == joint_id }
+  claim every Lookup.find(_) returned answer {
+    if answer is some(windows) {
+      succeeds == jointwindow.is_sound(windows)
+        and (if succeeds { jointwindow.is_report_of(result, curve, windows) })
+        and if fails {
+          fails SpecError(problem) and jointwindow.is_first_fault(windows, problem)
+        }
+    } else {
+      fails SpecError.unknown_joint
+    }
+  }
+
+  claim every Lookup.find(_) failed problem {
+    fails LookupFailure(passed_on) and passed_on == problem
+  }
+
+  evaluate(curve, joint_id, id => Lookup.find(id))
 }
