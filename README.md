@@ -88,4 +88,5 @@ For every curve and every spec, over the whole range of an Int:
   answer. It fails with `:unknown_joint` if there's no spec, and passes on the lookup's own failure.
 - The package's own code never panics or overflows, and always finishes.
 
-The compiler enforces that the lookup only reads. The printed text of a verdict is only tested.
+The compiler enforces that the lookup only reads. The printed text of each verdict and each
+`SpecError` is only tested.

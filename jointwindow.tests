@@ -275,6 +275,37 @@ test "a verdict prints with its sample and its reason" {
   expect "{failure(:empty_curve, none)}" == "fail: the curve has no samples"
 }
 
+// These two have no `else`, so a new case doesn't compile until its words are here.
+
+test "every reason prints in its own words" (sample: Size) {
+  for reason in Reason.all {
+    words = match reason {
+      :too_low => "too low"
+      :too_high => "too high"
+      :turned_back => "turned back"
+      :no_gradient => "no gradient in the span"
+      :threshold_not_reached => "threshold torque not reached"
+      :empty_curve => "the curve has no samples"
+    }
+
+    expect "{failure(reason, sample)}" == "fail at sample {sample}: {words}"
+    expect "{failure(reason, 0)}" == "fail at sample 0: {words}"
+    expect "{failure(reason, none)}" == "fail: {words}"
+  }
+}
+
+test "every spec error prints what's wrong" {
+  problem = each(SpecError.all)
+  expect "{problem}" == match problem {
+    :unknown_joint => "there's no spec for this joint"
+    :torque_limits => "the final torque's min is above its max"
+    :angle_limits => "the final angle's min is above its max"
+    :gradient_span => "the gradient's span has to start at 0 or later, and end after it starts"
+    :gradient_rise => "the gradient's min rise is above its max"
+    :gradient_per_angle => "the gradient's per_angle has to be at least 1"
+  }
+}
+
 test "a fault deep in a curve of a million samples is named exactly" {
   size = 1_000_000
   var curve = List.filled_by(size, i => Sample { torque: 3 * i, angle: i })
