@@ -1,0 +1,46 @@
+// What README.md offers, used as another program would. Unlike jointwindow.tests, this file sees
+// only the names that are public.
+import jointwindow {
+  Failure, GradientBand, Limits, Reason, Report, Sample, Spec, SpecError, Verdict,
+}
+
+const head_bolt = Spec {
+  final_torque: Limits { min: 4000, max: 5000 },
+  threshold_torque: 1000,
+  final_angle: Limits { min: 500, max: 700 },
+  gradient: GradientBand {
+    span: Limits { min: 100, max: 400 },
+    rise: Limits { min: 40, max: 80 },
+    per_angle: 10,
+  },
+}
+
+const slipping = [
+  Sample { torque: 1000, angle: 0 },
+  Sample { torque: 2200, angle: 200 },
+  Sample { torque: 2100, angle: 400 },
+  Sample { torque: 4600, angle: 600 },
+]
+
+test "the README's example gives the verdicts that it says" {
+  specs = Map<Text, Spec>.of_pairs([("head-1", head_bolt)])
+  report = jointwindow.evaluate(slipping, "head-1", id => specs.get(id))
+  expect not report.passed()
+  expect "{report.torque}" == "pass"
+  expect "{report.gradient}" == "fail at sample 2: too low"
+}
+
+test "a caller can judge by a spec that it has, and read each part of the report" {
+  expect jointwindow.judge(slipping, head_bolt) == Report {
+    torque: Verdict.passed,
+    angle: Verdict.passed,
+    gradient: Verdict.failed(Failure { reason: Reason.too_low, sample: 2 }),
+    threshold_sample: 0,
+  }
+}
+
+test "a caller can check a spec before any bolt is tightened" {
+  expect head_bolt.check() succeeds
+  crossed = Spec { ..head_bolt, final_angle: Limits { min: 700, max: 500 } }
+  expect crossed.check() fails SpecError.angle_limits
+}
