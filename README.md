@@ -80,8 +80,11 @@ For every curve and every spec, over the whole range of an Int:
 - Angle is counted from the first sample at or above the threshold, and a joint that never reaches
   the threshold fails.
 - Each window passes or fails exactly as described above, with the reason and the sample in the table.
-- In a joint that passed, the gradient between any two samples in the span is in the band, however
-  far apart they are.
+- In a joint that passed, the final torque and angle are within their limits, and the bolt turned
+  between two samples in the span. The gradient between any two samples in the span is in the band,
+  however far apart they are.
+- A good bolt passes: one that ends within both limits, turns between two samples in the span, and
+  keeps to the band from the threshold on. Its spec has to make sense.
 - `judge` refuses a spec exactly when it makes no sense, and for its first fault in the order of
   `SpecError` (NOTES.md lists the cases).
 - `evaluate` asks the lookup exactly once, for the joint that you named, and judges the curve by that

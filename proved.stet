@@ -1,6 +1,6 @@
 // What must never happen on the line, in a quality engineer's terms and by the public calls alone.
 // This file is only here for its proofs, and the package's users can't import it.
-import ./jointwindow { GradientBand, Report, Sample, Spec, SpecError, evaluate, judge }
+import ./jointwindow { GradientBand, Limits, Report, Sample, Spec, SpecError, evaluate, judge }
 
 // A bolt that's loose, overtightened or never snug isn't let through.
 pub fn is_let_through(curve: [Sample], windows: Spec) -> Bool {
@@ -13,7 +13,57 @@ pub fn is_let_through(curve: [Sample], windows: Spec) -> Bool {
     any sample in curve { sample.torque >= windows.threshold_torque }
   }
 
+  // Nor is one that turned too little or too far after it was snug, or whose gradient wasn't seen.
+  claim if succeeds and result {
+    every snug in 0..curve.size {
+      if is_first_snug(curve, windows, snug) {
+        ends_within_angle(curve, windows, snug) and turns_in_span(curve, windows, snug)
+      }
+    }
+  }
+
   judge(curve, windows).passed()
+}
+
+// A good bolt isn't scrapped, whatever it did before it was snug.
+pub fn judge_good_bolt(curve: [Sample], windows: Spec, snug: Size) -> Report {
+  claim if jointwindow.is_sound(windows)
+      and is_first_snug(curve, windows, snug)
+      and windows.final_torque.min <= curve[curve.size - 1].torque <= windows.final_torque.max
+      and ends_within_angle(curve, windows, snug)
+      and turns_in_span(curve, windows, snug)
+      and every at in snug + 1..curve.size {
+        rises_in_band(curve[at - 1], curve[at], windows.gradient)
+      } {
+    succeeds and result.passed()
+  }
+
+  judge(curve, windows)
+}
+
+spec fn is_first_snug(curve: [Sample], windows: Spec, snug: Int) -> Bool {
+  0 <= snug < curve.size and every at in 0..=snug {
+    (curve[at].torque >= windows.threshold_torque) == (at == snug)
+  }
+}
+
+spec fn ends_within_angle(curve: [Sample], windows: Spec, snug: Int) -> Bool {
+  is_turned_within(curve, snug, curve.size - 1, windows.final_angle)
+}
+
+spec fn turns_in_span(curve: [Sample], windows: Spec, snug: Int) -> Bool {
+  any to in 0..curve.size {
+    any from in 0..to {
+      is_turned_within(curve, snug, from, windows.gradient.span)
+        and is_turned_within(curve, snug, to, windows.gradient.span)
+        and curve[from].angle < curve[to].angle
+    }
+  }
+}
+
+spec fn is_turned_within(curve: [Sample], snug: Int, at: Int, limits: Limits) -> Bool {
+  0 <= snug <= at < curve.size
+    and curve[snug].angle + limits.min <= curve[at].angle <= curve[snug].angle + limits.max
 }
 
 // No slip or seizure hides in the span of a joint that passed. The gradient between any two of its
