@@ -12,6 +12,9 @@
    and the angle window says how far the bolt has to turn. A span with no gradient in it fails.
 4. **Does an overshoot that comes back fail?** No. The torque and angle limits are "final", so they
    judge the last sample. The curve has to end at shut-off, before the tool lets go.
+5. **How much of the span has to be sampled?** Two samples at different angles are enough. A step
+   into the span's first sample or out of its last isn't judged, since the spec takes gradients over
+   whole samples in the span. So a slip in such a step passes, even if the angle goes back.
 
 ## Rules that must always hold
 1. A joint passes only when every window passes.

@@ -91,5 +91,18 @@ For every curve and every spec, over the whole range of an Int:
   answer. It fails with `:unknown_joint` if there's no spec, and passes on the lookup's own failure.
 - The package's own code never panics or overflows, and always finishes.
 
-The compiler enforces that the lookup only reads. The printed text of each verdict and each
-`SpecError` is only tested.
+The proofs stop at the samples and the spec that you hand over. They don't say that the units are
+right, that the curve ends at shut-off, or that your lookup finds the right spec, finishes or doesn't
+panic. Nor do they say that the samples cover the span: a slip before its first sample or after its
+last isn't seen. `evaluate` is proved with a port in the lookup's place, which may give any answer,
+or fail with one type that stands for yours.
+
+## What's only tested
+- That a lookup can't change the curve or the specs. The compiler enforces it, and
+  test/lookup-only-reads.sh checks that a lookup which changes the curve, a Map, a file or a provider
+  is refused, and that one which reads them isn't. In a web page, Stet's `readonly` doesn't stop a
+  plain request or the edit of a page's var (`stet doc 16.3`), so there that's up to you.
+- The printed text of each verdict and each `SpecError`.
+- That the example and the calls above work from outside the package.
+
+No rule is left to a guard at run time.

@@ -150,6 +150,12 @@ test "a step across an end of the span isn't judged or interpolated" {
   expect gradient_verdict([(9, 9000), (11, 2000), (29, 3800), (31, 0)]) == :passed
 }
 
+test "a step back out of the span is judged only if the curve comes into the span again" {
+  expect gradient_verdict([(10, 2000), (20, 3000), (5, 100), (31, 4100)]) == :passed
+  expect gradient_verdict([(10, 2000), (20, 3000), (5, 100), (30, 4000)])
+    == failure(:turned_back, 3)
+}
+
 test "the span is counted from the threshold, and takes no sample from before it" {
   curve = curve_of([(520, 0), (500, 1000), (510, 2000), (530, 4000), (540, 4001)])
   expect judge(curve, bolt).gradient == :passed
