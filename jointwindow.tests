@@ -187,6 +187,12 @@ test "a sample that strays out of the span can't hide a drop in torque" {
   expect stray == failure(:turned_back, 4)
 }
 
+test "a bolt that yields past the span and springs back into it is blamed for turning back" {
+  expect gradient_verdict([(10, 2000), (30, 4000), (31, 4010), (32, 4020)]) == :passed
+  expect gradient_verdict([(10, 2000), (30, 4000), (31, 4010), (32, 4020), (30, 4000)])
+    == failure(:turned_back, 5)
+}
+
 const good_curve = by_degrees([0, 1000, 2000, 3000, 4000])
 
 test "a curve is judged by the spec of its own joint" {
