@@ -367,3 +367,18 @@ test "neither the encoder's zero nor the run-down before the threshold changes a
   expect (report.angle is :passed) == (plain.angle is :passed)
   expect (report.gradient is :passed) == (plain.gradient is :passed)
 }
+
+test "torque outside the span never changes the gradient's verdict" (
+  points: List<(Small, Small)>,
+  other_torque: Int,
+) {
+  // The threshold is at sample 0 in both curves, so each angle is already counted from it.
+  var curve = curve_of([(0, small.threshold_torque)]), changed = copy curve
+  for (angle, torque) in points {
+    is_inside = small.gradient.span.min <= angle <= small.gradient.span.max
+    curve.push(Sample { angle, torque })
+    changed.push(Sample { angle, torque: if is_inside { torque } else { other_torque } })
+  }
+
+  expect judge(changed, small).gradient == judge(curve, small).gradient
+}

@@ -104,6 +104,22 @@ proof fn steps_add_up(curve: [Sample], band: GradientBand, from: Int, to: Int) {
   if from < to { steps_add_up(curve, band, from, to - 1) }
 }
 
+// Nobody is sent looking for a fault that isn't there. A gradient that's called too low or too high
+// is outside the band, and between two samples in the span.
+pub fn blame_gradient(curve: [Sample], windows: Spec) -> Report {
+  claim if succeeds
+      and result.gradient is :failed(failure)
+      and failure.reason is :too_low | :too_high {
+    result.threshold_sample is some(snug)
+      and failure.sample is some(at)
+      and is_turned_within(curve, snug, at - 1, windows.gradient.span)
+      and is_turned_within(curve, snug, at, windows.gradient.span)
+      and not rises_in_band(curve[at - 1], curve[at], windows.gradient)
+  }
+
+  judge(curve, windows)
+}
+
 // A joint is never judged by another joint's spec, or without one.
 pub fn evaluate_in(specs: Map<Text, Spec>, curve: [Sample], joint_id: Str) -> Report {
   claim if specs.get(joint_id) is some(windows) {
