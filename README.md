@@ -61,9 +61,10 @@ gets no verdict.
 **Torque and angle** are read at the last sample, so end the curve at shut-off, before the tool lets
 go. Angle is counted from the first sample at or above the threshold torque.
 
-**The gradient** is taken from each sample to the next, from the first sample in the span to the
-last. Nothing is interpolated or rounded. Torque that changes at a standing angle is outside any
-band, so hand over one sample for each angle, far enough apart for noise not to matter.
+**The gradient** is taken from each sample to the next, where both are in the span. Nothing is
+interpolated or rounded. Torque that changes at a standing angle is outside any band, so hand over
+one sample for each angle, far enough apart for noise not to matter. From the first sample in the
+span to the last, the angle mustn't go back, even if it's outside the span by then.
 
 | Reason | Window | The sample that it names |
 |-|-|-|
@@ -83,6 +84,8 @@ For every curve and every spec, over the whole range of an Int:
 - In a joint that passed, the final torque and angle are within their limits, and the bolt turned
   between two samples in the span. The gradient between any two samples in the span is in the band,
   however far apart they are.
+- A gradient that's called too low or too high is outside the band, and between two samples in the
+  span.
 - A good bolt passes: one that ends within both limits, turns between two samples in the span, and
   keeps to the band from the threshold on. Its spec has to make sense.
 - `judge` refuses a spec exactly when it makes no sense, and for its first fault in the order of

@@ -189,8 +189,9 @@ fn judge_final(
   }
 }
 
-// Judges every step from the first sample in the span to the last. A sample that strays out of the
-// span between those two is judged with them, or a jump in the angle could hide a fault.
+// Judges the gradient of each step that has both ends in the span. From the first sample in the
+// span to the last, the angle mustn't go back either, or straying out of the span could hide a
+// fault.
 fn judge_gradient(curve: [Sample], start: Size, band: GradientBand) -> Verdict {
   require start < curve.size
 
@@ -202,14 +203,19 @@ fn judge_gradient(curve: [Sample], start: Size, band: GradientBand) -> Verdict {
   while first < end and not band.span.has(turn(origin, curve[end - 1])) { end -= 1 }
 
   for at in first + 1..end {
-    invariant every i in first + 1..at { is_in_band(curve[i - 1], curve[i], band) }
+    invariant every i in first + 1..at { is_good_step(curve, start, band, i) }
 
     // No step has gone back, so the two ends alone tell whether the bolt turned in the span.
     invariant every i in first..min(at, end) {
       curve[first].angle <= curve[i].angle <= curve[at - 1].angle
     }
 
-    if step_fault(curve[at - 1], curve[at], band) is some(reason) { return failed_at(at, reason) }
+    from = curve[at - 1]
+    to = curve[at]
+    if to.angle < from.angle { return failed_at(at, :turned_back) }
+    if band.span.has(turn(origin, from)) and band.span.has(turn(origin, to)) {
+      if gradient_fault(from, to, band) is some(reason) { return failed_at(at, reason) }
+    }
   }
 
   if first < end and curve[first].angle < curve[end - 1].angle { return :passed }
@@ -226,9 +232,10 @@ fn Limits.has(self, reading: i128) -> Bool { @min <= reading <= @max }
 
 // Compares rise / run with the band by cross-multiplying, so nothing is rounded. At a standing
 // angle that allows no change of torque at all.
-fn step_fault(from: Sample, to: Sample, band: GradientBand) -> Reason? {
+fn gradient_fault(from: Sample, to: Sample, band: GradientBand) -> Reason? {
+  require from.angle <= to.angle
+
   run = turn(from, to)
-  if run < 0 { return :turned_back }
   scaled_rise = (i128(to.torque) - from.torque) * band.per_angle
   if scaled_rise < run * band.rise.min { return :too_low }
   if scaled_rise > run * band.rise.max { return :too_high }
@@ -338,6 +345,7 @@ spec fn is_gradient_verdict(
       at > start
         and is_step_in_span(curve, start, band.span, at)
         and keeps_to_band(curve, start, band, at)
+        and (failure.reason is :turned_back or has_ends_in_span(curve, start, band.span, at))
         and is_step_fault(failure.reason, curve[at - 1], curve[at], band)
     }
 }
@@ -352,6 +360,10 @@ spec fn is_step_in_span(curve: [Sample], start: Int, span: Limits, at: Int) -> B
     and any i in at..curve.size { is_in_span(curve, start, span, i) }
 }
 
+spec fn has_ends_in_span(curve: [Sample], start: Int, span: Limits, at: Int) -> Bool {
+  is_in_span(curve, start, span, at - 1) and is_in_span(curve, start, span, at)
+}
+
 // Whether the bolt turned forward between two samples in the span.
 spec fn has_gradient(curve: [Sample], start: Int, span: Limits) -> Bool {
   any j in 0..curve.size {
@@ -363,11 +375,20 @@ spec fn has_gradient(curve: [Sample], start: Int, span: Limits) -> Bool {
   }
 }
 
-// Whether each step in the span is in the band, among the first `count` samples.
+// Whether each step in the span is good, among the first `count` samples.
 spec fn keeps_to_band(curve: [Sample], start: Int, band: GradientBand, count: Int) -> Bool {
   every at in 1..min(count, curve.size) {
-    if is_step_in_span(curve, start, band.span, at) { is_in_band(curve[at - 1], curve[at], band) }
+    if is_step_in_span(curve, start, band.span, at) { is_good_step(curve, start, band, at) }
   }
+}
+
+// The step doesn't go back, and if it has a gradient in the span, that's in the band.
+spec fn is_good_step(curve: [Sample], start: Int, band: GradientBand, at: Int) -> Bool {
+  0 < at < curve.size
+    and curve[at - 1].angle <= curve[at].angle
+    and if has_ends_in_span(curve, start, band.span, at) {
+      is_in_band(curve[at - 1], curve[at], band)
+    }
 }
 
 // rise.min / per_angle <= rise / run <= rise.max / per_angle, in unlimited integers.

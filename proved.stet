@@ -84,6 +84,7 @@ pub fn judge_stretch(curve: [Sample], windows: Spec, from: Size, to: Size) -> Re
   }
 
   report = judge(curve, windows)
+  proof stays_between(curve, from, to)
   proof steps_add_up(curve, band, from, to)
   report
 }
@@ -92,6 +93,17 @@ spec fn rises_in_band(from: Sample, to: Sample, band: GradientBand) -> Bool {
   run = to.angle - from.angle
   run >= 0
     and run * band.rise.min <= (to.torque - from.torque) * band.per_angle <= run * band.rise.max
+}
+
+// A bolt that doesn't turn back between two samples in the span can't have left it.
+proof fn stays_between(curve: [Sample], from: Int, to: Int) {
+  require 0 <= from <= to < curve.size
+
+  claim if every at in from + 1..to + 1 { curve[at - 1].angle <= curve[at].angle } {
+    every at in from..to + 1 { curve[from].angle <= curve[at].angle <= curve[to].angle }
+  }
+
+  if from < to { stays_between(curve, from, to - 1) }
 }
 
 proof fn steps_add_up(curve: [Sample], band: GradientBand, from: Int, to: Int) {
