@@ -44,3 +44,14 @@ test "a caller can check a spec before any bolt is tightened" {
   crossed = Spec { ..head_bolt, final_angle: Limits { min: 700, max: 500 } }
   expect crossed.check() fails SpecError.angle_limits
 }
+
+test "a caller can say what's wrong when its lookup checks the spec that it loads" {
+  crossed = Spec { ..head_bolt, final_angle: Limits { min: 700, max: 500 } }
+  var message = ""
+  _ = jointwindow.evaluate(slipping, "head-1", _ => {
+    crossed.check()
+    crossed
+  }) catch e { message = "{e}" }
+
+  expect message == "the final angle's min is above its max"
+}
