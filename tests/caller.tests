@@ -51,7 +51,47 @@ test "a caller can say what's wrong when its lookup checks the spec that it load
   _ = jointwindow.evaluate(slipping, "head-1", _ => {
     crossed.check()
     crossed
-  }) catch e { message = "{e}" }
+  }) catch e {
+    message = "{e}"
+  }
 
   expect message == "the final angle's min is above its max"
+}
+
+const crossed_bolt = Spec { ..head_bolt, final_angle: Limits { min: 700, max: 500 } }
+
+data Offline {}
+
+// It can fail with a type of its own, with a SpecError, or by having no spec.
+fn load_spec(id: Str) -> Spec? {
+  if id == "offline" { fail Offline {} }
+  specs = Map<Text, Spec>.of_pairs([("head-1", head_bolt), ("crossed", crossed_bolt)])
+  loaded = try specs.get(id)
+  loaded.check()
+  loaded
+}
+
+fn outcome(id: Str) -> Text {
+  report = jointwindow.evaluate(slipping, id, load_spec) catch e {
+    return match e {
+      Offline(_) => "offline"
+      SpecError(problem) => "spec: {problem.name}"
+    }
+  }
+
+  "judged: {report.angle}"
+}
+
+test "a caller can tell apart every way that a lookup can end" {
+  expect outcome("head-1") == "judged: pass"
+  expect outcome("crossed") == "spec: angle_limits"
+  expect outcome("unlisted") == "spec: unknown_joint"
+  expect outcome("offline") == "offline"
+}
+
+test "any SpecError that a lookup fails with reaches the caller's catch" {
+  problem = each(SpecError.all)
+  var caught: SpecError? = none
+  _ = jointwindow.evaluate(slipping, "head-1", _ => fail problem) catch e { caught = e }
+  expect caught == problem
 }
