@@ -53,9 +53,9 @@ A `Report` has the verdicts `torque`, `angle` and `gradient`, and the `threshold
 was counted from. A verdict is `:passed`, or `:failed(Failure { reason, sample })`.
 
 The lookup is a `readonly fn`. It may read a Map, a file or a `readonly` operation of your own port,
-but a lookup that changes any of them, or the curve, doesn't compile. Its own failures are passed on.
-If it returns none, or a spec that makes no sense, the call fails with a `SpecError`, and the bolt
-gets no verdict.
+but a lookup that changes any of them, or the curve, doesn't compile. Its own failures are passed on,
+including a `SpecError` from `spec.check()`. If it returns none, or a spec that makes no sense, the
+call fails with a `SpecError`, and the bolt gets no verdict.
 
 ## How the windows are judged
 **Torque and angle** are read at the last sample, so end the curve at shut-off, before the tool lets

@@ -92,11 +92,12 @@ SpecError is Shown {
 }
 
 // Asks `lookup` once for the joint's windows, and judges the curve by them. The lookup returns none
-// for a joint that it doesn't know, and a failure of its own is passed on.
+// for a joint that it doesn't know, and a failure of its own is passed on. That may be a SpecError,
+// as from `Spec.check`, which has to be listed for a caller's `catch e` to compile.
 pub fn evaluate<E>(
   curve: [Sample],
   joint_id: Str,
-  lookup: readonly fn(Str) -> Spec? fails E,
+  lookup: readonly fn(Str) -> Spec? fails SpecError | E,
 ) -> Report fails SpecError | E {
   windows = lookup(joint_id) else fail SpecError.unknown_joint
   judge(curve, windows)

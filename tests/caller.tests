@@ -15,6 +15,8 @@ const head_bolt = Spec {
   },
 }
 
+const crossed_bolt = Spec { ..head_bolt, final_angle: Limits { min: 700, max: 500 } }
+
 const slipping = [
   Sample { torque: 1000, angle: 0 },
   Sample { torque: 2200, angle: 200 },
@@ -41,24 +43,20 @@ test "a caller can judge by a spec that it has, and read each part of the report
 
 test "a caller can check a spec before any bolt is tightened" {
   expect head_bolt.check() succeeds
-  crossed = Spec { ..head_bolt, final_angle: Limits { min: 700, max: 500 } }
-  expect crossed.check() fails SpecError.angle_limits
+  expect crossed_bolt.check() fails SpecError.angle_limits
 }
 
 test "a caller can say what's wrong when its lookup checks the spec that it loads" {
-  crossed = Spec { ..head_bolt, final_angle: Limits { min: 700, max: 500 } }
   var message = ""
   _ = jointwindow.evaluate(slipping, "head-1", _ => {
-    crossed.check()
-    crossed
+    crossed_bolt.check()
+    crossed_bolt
   }) catch e {
     message = "{e}"
   }
 
   expect message == "the final angle's min is above its max"
 }
-
-const crossed_bolt = Spec { ..head_bolt, final_angle: Limits { min: 700, max: 500 } }
 
 data Offline {}
 
