@@ -86,8 +86,8 @@ For every curve and every spec, over the whole range of an Int:
   however far apart they are.
 - A gradient that's called too low or too high is outside the band, and between two samples in the
   span.
-- A good bolt passes: one that ends within both limits, turns between two samples in the span, and
-  keeps to the band from the threshold on. Its spec has to make sense.
+- A good bolt passes: one that ends within both limits, never turns back after the threshold, turns
+  between two samples in the span, and keeps to the band there. Its spec has to make sense.
 - `judge` refuses a spec exactly when it makes no sense, and for its first fault in the order of
   `SpecError` (NOTES.md lists the cases).
 - `evaluate` asks the lookup exactly once, for the joint that you named, and judges the curve by that

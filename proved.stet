@@ -25,16 +25,15 @@ pub fn is_let_through(curve: [Sample], windows: Spec) -> Bool {
   judge(curve, windows).passed()
 }
 
-// A good bolt isn't scrapped, whatever it did before it was snug.
+// A good bolt isn't scrapped, whatever it did before it was snug, and however its torque rose or
+// fell outside the span.
 pub fn judge_good_bolt(curve: [Sample], windows: Spec, snug: Size) -> Report {
   claim if jointwindow.is_sound(windows)
       and is_first_snug(curve, windows, snug)
       and windows.final_torque.min <= curve[curve.size - 1].torque <= windows.final_torque.max
       and ends_within_angle(curve, windows, snug)
       and turns_in_span(curve, windows, snug)
-      and every at in snug + 1..curve.size {
-        rises_in_band(curve[at - 1], curve[at], windows.gradient)
-      } {
+      and every at in snug + 1..curve.size { is_smooth_step(curve, windows, snug, at) } {
     succeeds and result.passed()
   }
 
@@ -59,6 +58,15 @@ spec fn turns_in_span(curve: [Sample], windows: Spec, snug: Int) -> Bool {
         and curve[from].angle < curve[to].angle
     }
   }
+}
+
+spec fn is_smooth_step(curve: [Sample], windows: Spec, snug: Int, at: Int) -> Bool {
+  span = windows.gradient.span
+  0 < at < curve.size
+    and curve[at].angle >= curve[at - 1].angle
+    and if is_turned_within(curve, snug, at - 1, span) and is_turned_within(curve, snug, at, span) {
+      rises_in_band(curve[at - 1], curve[at], windows.gradient)
+    }
 }
 
 spec fn is_turned_within(curve: [Sample], snug: Int, at: Int, limits: Limits) -> Bool {
