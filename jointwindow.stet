@@ -204,6 +204,7 @@ fn judge_gradient(curve: [Sample], start: Size, band: GradientBand) -> Verdict {
   while first < end and not band.span.has(turn(origin, curve[end - 1])) { end -= 1 }
 
   for at in first + 1..end {
+    // The steps so far are good, so a fault that's found is the first.
     invariant every i in first + 1..at { is_good_step(curve, start, band, i) }
 
     // No step has gone back, so the two ends alone tell whether the bolt turned in the span.
