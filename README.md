@@ -53,9 +53,9 @@ A `Report` has the verdicts `torque`, `angle` and `gradient`, and the `threshold
 was counted from. A verdict is `:passed`, or `:failed(Failure { reason, sample })`.
 
 The lookup is a `readonly fn`. It may read a Map, a file or a `readonly` operation of your own port,
-but a lookup that changes any of them, or the curve, doesn't compile. Its own failures are passed on,
-including a `SpecError` from `spec.check()`. If it returns none, or a spec that makes no sense, the
-call fails with a `SpecError`, and the bolt gets no verdict.
+but a lookup that changes any of them, or the curve, doesn't compile (except in a web page, below).
+Its own failures are passed on, including a `SpecError` from `spec.check()`. If it returns none, or a
+spec that makes no sense, the call fails with a `SpecError`, and the bolt gets no verdict.
 
 ## How the windows are judged
 **Torque and angle** are read at the last sample, so end the curve at shut-off, before the tool lets
@@ -104,7 +104,9 @@ or fail with one type that stands for yours.
 - That a lookup can't change the curve or the specs. The compiler enforces it, and
   test/lookup-only-reads.sh checks that a lookup which changes the curve, a Map, a file or a provider
   is refused, and that one which reads them isn't. In a web page, Stet's `readonly` doesn't stop a
-  plain request or the edit of a page's var (`stet doc 16.3`), so there that's up to you.
+  plain request or the edit of a page's var (`stet doc 16.3`), so a lookup there can change specs or
+  a curve that the page keeps in a var. In a page, find the spec yourself and call `judge`.
+- That you can catch a `SpecError` that your lookup fails with, and tell it from your own failures.
 - The printed text of each verdict and each `SpecError`.
 - That the example and the calls above work from outside the package.
 

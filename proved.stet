@@ -74,8 +74,8 @@ spec fn is_turned_within(curve: [Sample], snug: Int, at: Int, limits: Limits) ->
     and curve[snug].angle + limits.min <= curve[at].angle <= curve[snug].angle + limits.max
 }
 
-// No slip or seizure hides in the span of a joint that passed. The gradient between any two of its
-// samples is in the band, however far apart they are.
+// In a joint that passed, the gradient between any two samples in the span is in the band, however
+// far apart they are. This says nothing of a step into the first of them, or out of the last.
 pub fn judge_stretch(curve: [Sample], windows: Spec, from: Size, to: Size) -> Report {
   require from < to < curve.size
 
