@@ -59,12 +59,18 @@ spec that makes no sense, the call fails with a `SpecError`, and the bolt gets n
 
 ## How the windows are judged
 **Torque and angle** are read at the last sample, so end the curve at shut-off, before the tool lets
-go. Angle is counted from the first sample at or above the threshold torque.
+go. A peak isn't held to the limits: a bolt that peaks at 900 Nm and ends at 45 passes a limit of 50.
+Angle is counted from the first sample at or above the threshold torque.
+
+**The span** is a stretch of that counted angle. It may end past the final angle, and a curve may end
+inside it. Two samples in it at different angles are enough, however little of it they cover.
 
 **The gradient** is taken from each sample to the next, where both are in the span. Nothing is
 interpolated or rounded. Torque that changes at a standing angle is outside any band, so hand over
-one sample for each angle, far enough apart for noise not to matter. From the first sample in the
-span to the last, the angle mustn't go back, even if it's outside the span by then.
+one sample for each angle, far enough apart for noise not to matter.
+
+**Turning back** fails the gradient. From the first sample in the span to the last, the angle mustn't
+go back, even if it's outside the span by then. So a bolt that springs back into the span fails.
 
 | Reason | Window | The sample that it names |
 |-|-|-|

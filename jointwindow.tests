@@ -165,6 +165,10 @@ test "a curve that ends inside the span is judged as far as it goes" {
   expect gradient_verdict([(10, 2000), (20, 3000)]) == :passed
 }
 
+test "two samples in the span are enough, however little of it they cover" {
+  expect gradient_verdict([(10, 2000), (11, 2100), (31, 0)]) == :passed
+}
+
 test "a span with no gradient in it fails where the curve passed it or stopped" {
   expect gradient_verdict([(9, 1900), (31, 4100), (40, 5000)]) == failure(:no_gradient, 2)
   expect gradient_verdict([(20, 3000), (31, 4100), (40, 5000)]) == failure(:no_gradient, 2)
