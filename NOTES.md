@@ -1,7 +1,11 @@
 # Notes
 
 ## Open questions about the spec
-None.
+1. **Should a step back over the whole span fail?** It's allowed, unless it lies between two samples
+   in the span, since neither of its own samples is in it. So a missing sample can still turn that
+   failure into a pass. With a span of 100 to 400, the angles 0, 100, 200, 450, 50, 600 pass whatever
+   the torque at 50, and fail if 300 is recorded after 450 or 50. The alternative is to fail any step
+   back that crosses the span.
 
 ## Rules that must always hold
 1. A joint passes only when every window passes.
@@ -12,6 +16,8 @@ None.
 5. A failure names the sample where the window was left.
 6. The spec lookup can't change the curve or the specs. A web page is the one exception.
 7. A gradient is only taken between two samples in the span.
+8. A joint never passes if, after the threshold sample, its bolt turned back from or to a sample in
+   the span.
 
 ## Other rules
 - The span is a stretch of counted angle, with both ends included.

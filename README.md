@@ -69,8 +69,10 @@ inside it. Two samples in it at different angles are enough, however little of i
 interpolated or rounded. Torque that changes at a standing angle is outside any band, so hand over
 one sample for each angle, far enough apart for noise not to matter.
 
-**Turning back** fails the gradient. From the first sample in the span to the last, the angle mustn't
-go back, even if it's outside the span by then. So a bolt that springs back into the span fails.
+**Turning back** fails the gradient if either sample of the step is in the span, or if the step lies
+between two samples that are. So a bolt that backs out of the span fails, and so does one that springs
+back into it. Only steps after the threshold sample count. Any other step may go back, even one that
+jumps from past the span to before it.
 
 | Reason | Window | The sample that it names |
 |-|-|-|
@@ -90,6 +92,8 @@ For every curve and every spec, over the whole range of an Int:
 - In a joint that passed, the final torque and angle are within their limits, and the bolt turned
   between two samples in the span. The gradient between any two samples in the span is in the band,
   however far apart they are.
+- A joint never passes if, after the threshold sample, its bolt turned back from or to a sample in the
+  span.
 - A gradient that's called too low or too high is outside the band, and between two samples in the
   span.
 - A good bolt passes: one that ends within both limits, never turns back after the threshold, turns
@@ -102,9 +106,9 @@ For every curve and every spec, over the whole range of an Int:
 
 The proofs stop at the samples and the spec that you hand over. They don't say that the units are
 right, that the curve ends at shut-off, or that your lookup finds the right spec, finishes or doesn't
-panic. Nor do they say that the samples cover the span: a slip before its first sample or after its
-last isn't seen. `evaluate` is proved with a port in the lookup's place, which may give any answer,
-or fail with one type that stands for yours.
+panic. Nor do they say that the samples cover the span: a drop in torque before its first sample or
+after its last isn't seen. `evaluate` is proved with a port in the lookup's place, which may give any
+answer, or fail with one type that stands for yours.
 
 ## What's only tested
 - That a lookup can't change the curve or the specs. The compiler enforces it, and

@@ -190,9 +190,9 @@ fn judge_final(
   }
 }
 
-// Judges the gradient of each step that has both ends in the span. From the first sample in the
-// span to the last, the angle mustn't go back either, or straying out of the span could hide a
-// fault.
+// Judges the gradient of each step that has both ends in the span. From the step into the span's
+// first sample to the step out of its last, the angle mustn't go back either, or straying out of
+// the span could hide a fault.
 fn judge_gradient(curve: [Sample], start: Size, band: GradientBand) -> Verdict {
   require start < curve.size
 
@@ -203,9 +203,11 @@ fn judge_gradient(curve: [Sample], start: Size, band: GradientBand) -> Verdict {
   while first < end and not band.span.has(turn(origin, curve[first])) { first += 1 }
   while first < end and not band.span.has(turn(origin, curve[end - 1])) { end -= 1 }
 
-  for at in first + 1..end {
+  // A step is named by the sample that it ends at. The one into the threshold sample doesn't count.
+  first_step = max(first, start + 1)
+  for at in first_step..min(end + 1, curve.size) {
     // The steps so far are good, so a fault that's found is the first.
-    invariant every i in first + 1..at { is_good_step(curve, start, band, i) }
+    invariant every i in first_step..at { is_good_step(curve, start, band, i) }
 
     // No step has gone back, so the two ends alone tell whether the bolt turned in the span.
     invariant every i in first..min(at, end) {
@@ -344,8 +346,7 @@ spec fn is_gradient_verdict(
         and (every i in start..at { curve[i].angle - curve[start].angle <= band.span.max })
         and (at == curve.size - 1 or curve[at].angle - curve[start].angle > band.span.max)
     } else {
-      at > start
-        and is_step_in_span(curve, start, band.span, at)
+      is_judged_step(curve, start, band.span, at)
         and keeps_to_band(curve, start, band, at)
         and (failure.reason is :turned_back or has_ends_in_span(curve, start, band.span, at))
         and is_step_fault(failure.reason, curve[at - 1], curve[at], band)
@@ -356,10 +357,14 @@ spec fn is_in_span(curve: [Sample], start: Int, span: Limits, at: Int) -> Bool {
   0 <= start <= at < curve.size and span.min <= curve[at].angle - curve[start].angle <= span.max
 }
 
-// Whether the step that ends at sample `at` lies between two samples that are in the span.
-spec fn is_step_in_span(curve: [Sample], start: Int, span: Limits, at: Int) -> Bool {
-  (any i in 0..at { is_in_span(curve, start, span, i) })
-    and any i in at..curve.size { is_in_span(curve, start, span, i) }
+// Whether the step that ends at sample `at` comes after the threshold sample, and either has a
+// sample in the span or lies between two that are.
+spec fn is_judged_step(curve: [Sample], start: Int, span: Limits, at: Int) -> Bool {
+  at > start
+    and (is_in_span(curve, start, span, at - 1)
+      or is_in_span(curve, start, span, at)
+      or ((any i in 0..at { is_in_span(curve, start, span, i) })
+        and any i in at..curve.size { is_in_span(curve, start, span, i) }))
 }
 
 spec fn has_ends_in_span(curve: [Sample], start: Int, span: Limits, at: Int) -> Bool {
@@ -377,10 +382,10 @@ spec fn has_gradient(curve: [Sample], start: Int, span: Limits) -> Bool {
   }
 }
 
-// Whether each step in the span is good, among the first `count` samples.
+// Whether each step that's judged is good, among the first `count` samples.
 spec fn keeps_to_band(curve: [Sample], start: Int, band: GradientBand, count: Int) -> Bool {
   every at in 1..min(count, curve.size) {
-    if is_step_in_span(curve, start, band.span, at) { is_good_step(curve, start, band, at) }
+    if is_judged_step(curve, start, band.span, at) { is_good_step(curve, start, band, at) }
   }
 }
 

@@ -150,10 +150,15 @@ test "a step across an end of the span isn't judged or interpolated" {
   expect gradient_verdict([(9, 9000), (11, 2000), (29, 3800), (31, 0)]) == :passed
 }
 
-test "a step back out of the span is judged only if the curve comes into the span again" {
-  expect gradient_verdict([(10, 2000), (20, 3000), (5, 100), (31, 4100)]) == :passed
-  expect gradient_verdict([(10, 2000), (20, 3000), (5, 100), (30, 4000)])
+test "a step back out of the span fails, whether or not the curve comes into the span again" {
+  expect gradient_verdict([(10, 2000), (20, 3000), (5, 100), each((31, 4100), (30, 4000))])
     == failure(:turned_back, 3)
+}
+
+test "a step back over the whole span fails only between two samples in the span" {
+  expect gradient_verdict([(10, 2000), (20, 3000), (31, 4100), (5, 100), (31, 4100)]) == :passed
+  expect gradient_verdict([(10, 2000), (20, 3000), (31, 4100), (5, 100), (30, 4000)])
+    == failure(:turned_back, 4)
 }
 
 test "the span is counted from the threshold, and takes no sample from before it" {
