@@ -141,3 +141,37 @@ test "the step out of the threshold sample mustn't go back if the span starts th
   report = judge_points([(20, 1000), (19, 1000), (620, 4600)], with_span(0, 400))
   expect "{report.gradient}" == "fail at sample 1: turned back"
 }
+
+const late_span = "the gradient's span starts at or past the largest final angle"
+const high_threshold = "the threshold torque is above the largest final torque"
+
+// What `check`, `judge` and `evaluate` all say of the spec, even with no curve to judge.
+fn spec_answer(windows: Spec) -> Text {
+  var checked = "accepted", judged = "accepted", evaluated = "accepted"
+  windows.check() catch e { checked = "{e}" }
+  _ = jointwindow.judge([], windows) catch e { judged = "{e}" }
+  _ = jointwindow.evaluate([], "head-1", _ => windows) catch e { evaluated = "{e}" }
+  expect judged == checked and evaluated == checked
+  checked
+}
+
+test "a span that starts at or past the largest final angle is refused" {
+  expect spec_answer(each(with_span(700, 800), with_span(1000, 4000))) == late_span
+}
+
+test "a span that starts just short of the largest final angle can be met" {
+  expect spec_answer(with_span(699, 800)) == "accepted"
+  expect judge_points([(0, 1000), (699, 4594), (700, 4600)], with_span(699, 800)).passed()
+}
+
+test "a threshold above the largest final torque is refused" {
+  expect spec_answer(Spec { ..head_bolt, threshold_torque: 5000 }) == "accepted"
+  expect spec_answer(Spec { ..head_bolt, threshold_torque: each(5001, 10000) }) == high_threshold
+}
+
+test "a late span is named before a high threshold, and after a bad per_angle" {
+  var windows = Spec { ..with_span(700, 800), threshold_torque: 5001 }
+  expect spec_answer(windows) == late_span
+  windows.gradient.per_angle = 0
+  expect spec_answer(windows) == "the gradient's per_angle has to be at least 1"
+}
