@@ -1,6 +1,8 @@
 // What must never happen on the line, in a quality engineer's terms and by the public calls alone.
 // This file is only here for its proofs, and the package's users can't import it.
-import ./jointwindow { GradientBand, Limits, Report, Sample, Spec, SpecError, evaluate, judge }
+import ./jointwindow {
+  Failure, GradientBand, Limits, Report, Sample, Spec, SpecError, evaluate, judge,
+}
 
 // A bolt that's loose, overtightened or never snug isn't let through.
 pub fn is_let_through(curve: [Sample], windows: Spec) -> Bool {
@@ -48,6 +50,25 @@ pub fn judge_good_bolt(curve: [Sample], windows: Spec, snug: Size) -> Report {
       and turns_in_span(curve, windows, snug)
       and every at in snug + 1..curve.size { is_smooth_step(curve, windows, snug, at) } {
     succeeds and result.passed()
+  }
+
+  judge(curve, windows)
+}
+
+// A bolt isn't blamed for missing what its spec puts out of reach.
+pub fn judge_fully_tightened(curve: [Sample], windows: Spec) -> Report {
+  // One that gets up to the largest final torque has reached the threshold.
+  claim if succeeds and any sample in curve { sample.torque >= windows.final_torque.max } {
+    result.threshold_sample is not none
+  }
+
+  // One that's sampled at every angle up to the largest final angle has a gradient in the span.
+  claim if succeeds
+      and result.threshold_sample is some(snug)
+      and curve[curve.size - 1].angle - curve[snug].angle >= windows.final_angle.max
+      and every at in snug..curve.size { curve[at].angle == curve[snug].angle + (at - snug) } {
+    turns_in_span(curve, windows, snug)
+      and result.gradient is not :failed(Failure { reason: :no_gradient, .. })
   }
 
   judge(curve, windows)
