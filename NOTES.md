@@ -6,6 +6,9 @@
    failure into a pass. With a span of 100 to 400, the angles 0, 100, 200, 450, 50, 600 pass whatever
    the torque at 50, and fail if 300 is recorded after 450 or 50. The alternative is to fail any step
    back that crosses the span.
+2. **Should a gradient band that can't lead to the final torque be refused?** It's accepted. With a
+   span of 0 to 700 and a rise of 400 to 800, README.md's head bolt would have to end above 200 Nm, so
+   every bolt fails. The alternative is a third check across windows.
 
 ## Rules that must always hold
 1. A joint passes only when every window passes.
@@ -27,7 +30,9 @@
 - Two samples in the span at different angles are enough.
 - The lookup may read files, ports and a page's vars. A web page should call `judge` instead.
 - A spec is refused if a `min` is above its `max`, if `per_angle` is below 1, or if the span starts
-  below 0 or doesn't end after it starts. The first fault is reported, in the order of `SpecError`.
+  below 0 or doesn't end after it starts. After those, it's refused if the span starts at or past the
+  final angle's `max`, and then if the threshold is above the final torque's `max`. The first fault
+  is reported, in the order of `SpecError`.
 - A sample that only repeats the one before it doesn't fail the gradient.
 - The torque window is still judged when the threshold is never reached.
 - A dip below the threshold doesn't start the count of angle again.

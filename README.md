@@ -57,6 +57,10 @@ but a lookup that changes any of them, or the curve, doesn't compile (except in 
 Its own failures are passed on, including a `SpecError` from `spec.check()`. If it returns none, or a
 spec that makes no sense, the call fails with a `SpecError`, and the bolt gets no verdict.
 
+A spec makes no sense if one of its windows doesn't (NOTES.md lists the cases), if its span starts at
+or past the largest final angle, or if its threshold is above the largest final torque. The gradient's
+band isn't compared with the final torque, so a spec that's accepted may still fail every bolt.
+
 ## How the windows are judged
 **Torque and angle** are read at the last sample, so end the curve at shut-off, before the tool lets
 go. A peak isn't held to the limits: a bolt that peaks at 900 Nm and ends at 45 passes a limit of 50.
@@ -97,9 +101,14 @@ For every curve and every spec, over the whole range of an Int:
 - A gradient that's called too low or too high is outside the band, and between two samples in the
   span.
 - A good bolt passes: one that ends within both limits, never turns back after the threshold, turns
-  between two samples in the span, and keeps to the band there. Its spec has to make sense.
+  between two samples in the span, and keeps to the band there. Its spec has to make sense. Such a
+  bolt's spec is never refused for a span past the final angle, nor for its threshold unless the
+  threshold sample was above the largest final torque.
 - `judge` refuses a spec exactly when it makes no sense, and for its first fault in the order of
-  `SpecError` (NOTES.md lists the cases).
+  `SpecError`.
+- An accepted spec's threshold and span are within reach. A bolt that gets up to the largest final
+  torque has reached the threshold. One that's then sampled once at each tenth of a degree, up to the
+  largest final angle, never fails for having no gradient in the span.
 - `evaluate` asks the lookup exactly once, for the joint that you named, and judges the curve by that
   answer. It fails with `:unknown_joint` if there's no spec, and passes on the lookup's own failure.
 - The package's own code never panics or overflows, and always finishes.

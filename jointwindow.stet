@@ -77,6 +77,8 @@ pub type SpecError =
   | gradient_span
   | gradient_rise
   | gradient_per_angle
+  | span_past_angle
+  | threshold_above_torque
 
 SpecError is Shown {
   fn text(self) -> Text {
@@ -87,6 +89,8 @@ SpecError is Shown {
       :gradient_span => "the gradient's span has to start at 0 or later, and end after it starts"
       :gradient_rise => "the gradient's min rise is above its max"
       :gradient_per_angle => "the gradient's per_angle has to be at least 1"
+      :span_past_angle => "the gradient's span starts at or past the largest final angle"
+      :threshold_above_torque => "the threshold torque is above the largest final torque"
     }
   }
 }
@@ -116,6 +120,10 @@ pub fn Spec.check(self) fails SpecError {
   if @gradient.span.min < 0 or @gradient.span.min >= @gradient.span.max { fail :gradient_span }
   if @gradient.rise.min > @gradient.rise.max { fail :gradient_rise }
   if @gradient.per_angle < 1 { fail :gradient_per_angle }
+
+  // A bolt could only meet these by overshooting a final limit and coming back.
+  if @gradient.span.min >= @final_angle.max { fail :span_past_angle }
+  if @threshold_torque > @final_torque.max { fail :threshold_above_torque }
 }
 
 // Judges the curve by windows that the caller already has.
@@ -252,6 +260,8 @@ internal spec fn is_sound(windows: Spec) -> Bool {
   band = windows.gradient
   0 <= band.span.min < band.span.max
     and band.per_angle > 0
+    and band.span.min < windows.final_angle.max
+    and windows.threshold_torque <= windows.final_torque.max
     and every limits in [windows.final_torque, windows.final_angle, band.rise] {
       limits.min <= limits.max
     }
@@ -273,6 +283,8 @@ spec fn has_fault(windows: Spec, problem: SpecError) -> Bool {
     :gradient_span => not (0 <= band.span.min < band.span.max)
     :gradient_rise => not (band.rise.min <= band.rise.max)
     :gradient_per_angle => not (band.per_angle > 0)
+    :span_past_angle => not (band.span.min < windows.final_angle.max)
+    :threshold_above_torque => not (windows.threshold_torque <= windows.final_torque.max)
   }
 }
 

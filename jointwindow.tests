@@ -265,8 +265,8 @@ test "a spec that makes no sense is refused, and not blamed on the bolt" {
 test "a spec with several faults is refused for the first, until each is mended in turn" {
   crossed = Limits { min: 11, max: 10 }
   var windows = Spec {
-    ..bolt,
     final_torque: crossed,
+    threshold_torque: 5001,
     final_angle: crossed,
     gradient: GradientBand { span: crossed, rise: crossed, per_angle: 0 },
   }
@@ -276,18 +276,23 @@ test "a spec with several faults is refused for the first, until each is mended 
   expect refusal(windows) == :angle_limits
   windows.final_angle = bolt.final_angle
   expect refusal(windows) == :gradient_span
-  windows.gradient.span = bolt.gradient.span
+  windows.gradient.span = Limits { min: 50, max: 60 }
   expect refusal(windows) == :gradient_rise
   windows.gradient.rise = bolt.gradient.rise
   expect refusal(windows) == :gradient_per_angle
   windows.gradient.per_angle = bolt.gradient.per_angle
+  expect refusal(windows) == :span_past_angle
+  windows.gradient.span = bolt.gradient.span
+  expect refusal(windows) == :threshold_above_torque
+  windows.threshold_torque = bolt.threshold_torque
   expect refusal(windows) is none
 }
 
 test "the narrowest windows are accepted" {
   point = Limits { min: 7, max: 7 }
   gradient = GradientBand { span: Limits { min: 0, max: 1 }, rise: point, per_angle: 1 }
-  expect refusal(Spec { ..bolt, final_torque: point, final_angle: point, gradient }) is none
+  expect refusal(Spec { final_torque: point, threshold_torque: 7, final_angle: point, gradient })
+    is none
 }
 
 test "a verdict prints with its sample and its reason" {
@@ -324,6 +329,8 @@ test "every spec error prints what's wrong" {
     :gradient_span => "the gradient's span has to start at 0 or later, and end after it starts"
     :gradient_rise => "the gradient's min rise is above its max"
     :gradient_per_angle => "the gradient's per_angle has to be at least 1"
+    :span_past_angle => "the gradient's span starts at or past the largest final angle"
+    :threshold_above_torque => "the threshold torque is above the largest final torque"
   }
 }
 

@@ -43,13 +43,17 @@ pub fn is_let_through(curve: [Sample], windows: Spec) -> Bool {
 // A good bolt isn't scrapped, whatever it did before it was snug, and however its torque rose or
 // fell outside the span.
 pub fn judge_good_bolt(curve: [Sample], windows: Spec, snug: Size) -> Report {
-  claim if jointwindow.is_sound(windows)
-      and is_first_snug(curve, windows, snug)
-      and windows.final_torque.min <= curve[curve.size - 1].torque <= windows.final_torque.max
-      and ends_within_angle(curve, windows, snug)
-      and turns_in_span(curve, windows, snug)
-      and every at in snug + 1..curve.size { is_smooth_step(curve, windows, snug, at) } {
-    succeeds and result.passed()
+  spec is_good = is_first_snug(curve, windows, snug)
+    and windows.final_torque.min <= curve[curve.size - 1].torque <= windows.final_torque.max
+    and ends_within_angle(curve, windows, snug)
+    and turns_in_span(curve, windows, snug)
+    and every at in snug + 1..curve.size { is_smooth_step(curve, windows, snug, at) }
+
+  claim if is_good and jointwindow.is_sound(windows) { succeeds and result.passed() }
+
+  // Nor is its spec called out of reach, unless the bolt was over the largest torque once snug.
+  claim if is_good and curve[snug].torque <= windows.final_torque.max {
+    if fails problem { problem is not :span_past_angle | :threshold_above_torque }
   }
 
   judge(curve, windows)
