@@ -83,7 +83,7 @@ jumps from past the span to before it.
 | `:too_high` | torque, angle | The first of those that stay above the window to the end |
 | `:too_low` | torque, angle | The first of those that stay below the window to the end, or the last sample if the curve never got up to it |
 | `:too_low`, `:too_high`, `:turned_back` | gradient | The end of the first step that breaks one of the gradient's rules above |
-| `:no_gradient` | gradient | The span has no two samples at different angles. It names the first sample past the span, or else the last |
+| `:no_gradient` | gradient | No step breaks a rule, but the span has no two samples at different angles. It names the first sample past the span, or else the last |
 | `:threshold_not_reached` | angle, gradient | The last sample |
 | `:empty_curve` | all | None |
 

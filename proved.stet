@@ -51,9 +51,10 @@ pub fn judge_good_bolt(curve: [Sample], windows: Spec, snug: Size) -> Report {
 
   claim if is_good and jointwindow.is_sound(windows) { succeeds and result.passed() }
 
-  // Nor is its spec called out of reach, unless the bolt was over the largest torque once snug.
-  claim if is_good and curve[snug].torque <= windows.final_torque.max {
-    if fails problem { problem is not :span_past_angle | :threshold_above_torque }
+  // Nor is its spec called out of reach, unless the snug sample overshot the final torque.
+  claim if is_good { never (fails SpecError.span_past_angle) }
+  claim if is_good and fails SpecError.threshold_above_torque {
+    curve[snug].torque > windows.final_torque.max
   }
 
   judge(curve, windows)
