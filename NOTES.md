@@ -1,14 +1,7 @@
 # Notes
 
 ## Open questions about the spec
-1. **Should a step back over the whole span fail?** It's allowed, unless it lies between two samples
-   in the span, since neither of its own samples is in it. So a missing sample can still turn that
-   failure into a pass. With a span of 100 to 400, the angles 0, 100, 200, 450, 50, 600 pass whatever
-   the torque at 50, and fail if 300 is recorded after 450 or 50. The alternative is to fail any step
-   back that crosses the span.
-2. **Should a gradient band that can't lead to the final torque be refused?** It's accepted. With a
-   span of 0 to 700 and a rise of 400 to 800, README.md's head bolt would have to end above 200 Nm, so
-   every bolt fails. The alternative is a third check across windows.
+None.
 
 ## Rules that must always hold
 1. A joint passes only when every window passes.
@@ -20,19 +13,35 @@
 6. The spec lookup can't change the curve or the specs. A web page is the one exception.
 7. A gradient is only taken between two samples in the span.
 8. A joint never passes if, after the threshold sample, its bolt turned back from or to a sample in
-   the span.
+   the span, or from past the span to before it.
+9. In a joint that passes with a chord, no sample in the span goes unjudged: each is one end of a
+   gradient that was taken and is in the band.
+10. With a chord, a bolt that never turns back, leaves no gap, keeps to the band and turns through
+    the whole span never fails the gradient.
 
 ## Other rules
 - The span is a stretch of counted angle, with both ends included.
-- Torque that changes at a standing angle in the span fails, and so does springing back into it.
+- Springing back into the span fails. With no chord, so does torque that changes at a standing angle
+  in it.
 - The span may end past the final angle, and a curve may end inside the span.
 - Final torque and angle are read at the last sample. A peak isn't held to the final limits.
-- Two samples in the span at different angles are enough.
+- With no chord, two samples in the span at different angles are enough. With one, the span needs two
+  samples that are at least two chords apart.
+- With a chord, the gradient is taken between every two samples in the span that are a chord or more
+  apart, and no others. A failure names the later one, and is measured from the latest start that's
+  outside the band. No other failure has a start.
+- With a chord, a step after the threshold sample is a gap if it turns forward through more than a
+  chord of the span, whether or not its samples are in the span.
+- The gradient fails at the first sample that breaks any rule. At one sample, turning back comes
+  first, then a gradient outside the band, then a gap.
+- The time that a curve takes grows in step with its samples, whatever the chord.
 - The lookup may read files, ports and a page's vars. A web page should call `judge` instead.
 - A spec is refused if a `min` is above its `max`, if `per_angle` is below 1, or if the span starts
   below 0 or doesn't end after it starts. After those, it's refused if the span starts at or past the
-  final angle's `max`, and then if the threshold is above the final torque's `max`. The first fault
-  is reported, in the order of `SpecError`.
+  final angle's `max`, and then if the threshold is above the final torque's `max`. Last, it's
+  refused if its chord is below 1, and then if four chords are longer than the span up to the final
+  angle's `max`. The first fault is reported, in the order of `SpecError`.
+- A band that can't lead to the final torque is accepted.
 - A sample that only repeats the one before it doesn't fail the gradient.
 - The torque window is still judged when the threshold is never reached.
 - A dip below the threshold doesn't start the count of angle again.
