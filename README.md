@@ -73,10 +73,10 @@ inside it. Two samples in it at different angles are enough, however little of i
 interpolated or rounded. Torque that changes at a standing angle is outside any band, so hand over
 one sample for each angle, far enough apart for noise not to matter.
 
-**Turning back** fails the gradient if either sample of the step is in the span, or if the step lies
-between two samples that are. So a bolt that backs out of the span fails, and so does one that springs
-back into it. Only steps after the threshold sample count. Any other step may go back, even one that
-jumps from past the span to before it.
+**Turning back** fails the gradient if either sample of the step is in the span, if the step jumps
+from past the span to before it, or if it lies between two samples in the span. So a bolt that backs
+out of the span fails, and so does one that springs back into it. Only steps after the threshold
+sample count. Any other step may go back.
 
 | Reason | Window | The sample that it names |
 |-|-|-|
@@ -97,7 +97,7 @@ For every curve and every spec, over the whole range of an Int:
   between two samples in the span. The gradient between any two samples in the span is in the band,
   however far apart they are.
 - A joint never passes if, after the threshold sample, its bolt turned back from or to a sample in the
-  span.
+  span, or over the whole span.
 - A gradient that's called too low or too high is outside the band, and between two samples in the
   span.
 - A good bolt passes: one that ends within both limits, never turns back after the threshold, turns

@@ -198,9 +198,9 @@ fn judge_final(
   }
 }
 
-// Judges the gradient of each step that has both ends in the span. From the step into the span's
-// first sample to the step out of its last, the angle mustn't go back either, or straying out of
-// the span could hide a fault.
+// Judges the gradient of each step that has both ends in the span. The angle mustn't go back
+// through any of the span either, or between two samples in it, or straying out of it could hide a
+// fault.
 fn judge_gradient(curve: [Sample], start: Size, band: GradientBand) -> Verdict {
   require start < curve.size
 
@@ -212,20 +212,21 @@ fn judge_gradient(curve: [Sample], start: Size, band: GradientBand) -> Verdict {
   while first < end and not band.span.has(turn(origin, curve[end - 1])) { end -= 1 }
 
   // A step is named by the sample that it ends at. The one into the threshold sample doesn't count.
-  first_step = max(first, start + 1)
-  for at in first_step..min(end + 1, curve.size) {
+  for at in start + 1..curve.size {
     // The steps so far are good, so a fault that's found is the first.
-    invariant every i in first_step..at { is_good_step(curve, start, band, i) }
+    invariant keeps_to_band(curve, start, band, at)
 
-    // No step has gone back, so the two ends alone tell whether the bolt turned in the span.
+    // No step in the span has gone back, so its two ends alone tell how far the bolt turned there.
     invariant every i in first..min(at, end) {
-      curve[first].angle <= curve[i].angle <= curve[at - 1].angle
+      curve[first].angle <= curve[i].angle <= curve[min(at, end) - 1].angle
     }
 
     from = curve[at - 1]
     to = curve[at]
-    if to.angle < from.angle { return failed_at(at, :turned_back) }
-    if band.span.has(turn(origin, from)) and band.span.has(turn(origin, to)) {
+    if to.angle < from.angle {
+      meets_span = turn(origin, from) >= band.span.min and turn(origin, to) <= band.span.max
+      if meets_span or first < at < end { return failed_at(at, :turned_back) }
+    } else if band.span.has(turn(origin, from)) and band.span.has(turn(origin, to)) {
       if gradient_fault(from, to, band) is some(reason) { return failed_at(at, reason) }
     }
   }
@@ -370,11 +371,13 @@ spec fn is_in_span(curve: [Sample], start: Int, span: Limits, at: Int) -> Bool {
 }
 
 // Whether the step that ends at sample `at` comes after the threshold sample, and either has a
-// sample in the span or lies between two that are.
+// sample in the span, goes from past the span to before it, or lies between two samples in it.
 spec fn is_judged_step(curve: [Sample], start: Int, span: Limits, at: Int) -> Bool {
-  at > start
+  0 <= start < at < curve.size
     and (is_in_span(curve, start, span, at - 1)
       or is_in_span(curve, start, span, at)
+      or (curve[at - 1].angle - curve[start].angle > span.max
+        and curve[at].angle - curve[start].angle < span.min)
       or ((any i in 0..at { is_in_span(curve, start, span, i) })
         and any i in at..curve.size { is_in_span(curve, start, span, i) }))
 }

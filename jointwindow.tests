@@ -155,10 +155,21 @@ test "a step back out of the span fails, whether or not the curve comes into the
     == failure(:turned_back, 3)
 }
 
-test "a step back over the whole span fails only between two samples in the span" {
-  expect gradient_verdict([(10, 2000), (20, 3000), (31, 4100), (5, 100), (31, 4100)]) == :passed
+test "a step back over the whole span fails, wherever the samples in the span are" {
+  expect gradient_verdict([(10, 2000), (20, 3000), (31, 4100), (5, 100), (31, 4100)])
+    == failure(:turned_back, 4)
+
   expect gradient_verdict([(10, 2000), (20, 3000), (31, 4100), (5, 100), (30, 4000)])
     == failure(:turned_back, 4)
+
+  expect gradient_verdict([(31, 4100), (9, 100), (10, 2000), (20, 3000)])
+    == failure(:turned_back, 2)
+
+  expect gradient_verdict([(31, 4100), (9, 100), (31, 4100)]) == failure(:turned_back, 2)
+}
+
+test "the step into the threshold sample may go back over the whole span" {
+  expect judge(curve_of([(40, 0), (0, 1000), (10, 2000), (30, 4000)]), bolt).passed()
 }
 
 test "the span is counted from the threshold, and takes no sample from before it" {

@@ -24,14 +24,13 @@ pub fn is_let_through(curve: [Sample], windows: Spec) -> Bool {
     }
   }
 
-  // Nor is one that was turned back from a sample in the span, or to one, whatever else was
-  // sampled.
+  // Nor is one that was turned back through any angle in the span, whatever was sampled.
   claim if succeeds and result {
     every snug in 0..curve.size {
       every at in snug + 1..curve.size {
         if is_first_snug(curve, windows, snug) and curve[at].angle < curve[at - 1].angle {
-          not is_turned_within(curve, snug, at - 1, windows.gradient.span)
-            and not is_turned_within(curve, snug, at, windows.gradient.span)
+          curve[at - 1].angle < curve[snug].angle + windows.gradient.span.min
+            or curve[at].angle > curve[snug].angle + windows.gradient.span.max
         }
       }
     }

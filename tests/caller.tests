@@ -115,6 +115,11 @@ test "a bolt that's backed into the span fails, even at the span's first sample"
   expect "{report.gradient}" == "fail at sample 2: turned back"
 }
 
+test "a bolt that's backed over the whole span fails" {
+  report = judge_points([(0, 1000), (100, 1600), (200, 2200), (450, 3700), (50, 0), (600, 4600)])
+  expect "{report.gradient}" == "fail at sample 4: turned back"
+}
+
 test "turning back is named before a span with no gradient" {
   report = judge_points([(0, 1000), (200, 2200), (50, 0), (600, 4600)])
   expect "{report.gradient}" == "fail at sample 2: turned back"
