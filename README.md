@@ -58,7 +58,8 @@ Its own failures are passed on, including a `SpecError` from `spec.check()`. If 
 spec that makes no sense, the call fails with a `SpecError`, and the bolt gets no verdict.
 
 A spec makes no sense if one of its windows doesn't (NOTES.md lists the cases), if its span starts at
-or past the largest final angle, or if its threshold is above the largest final torque. The gradient's
+or past the largest final angle, or if its threshold is above the largest final torque. A chord has to
+be at least 1, and four of them have to fit in the span, up to the largest final angle. The gradient's
 band isn't compared with the final torque, so a spec that's accepted may still fail every bolt.
 
 ## How the windows are judged

@@ -21,6 +21,8 @@ pub data GradientBand {
   span: Limits,
   rise: Limits,
   per_angle: Int,
+  // The shortest angle that a gradient is taken over. With none, it's taken over each step.
+  chord: Int? = none,
 }
 
 pub table Reason        | description: Str {
@@ -79,6 +81,8 @@ pub type SpecError =
   | gradient_per_angle
   | span_past_angle
   | threshold_above_torque
+  | chord_too_short
+  | chord_too_long
 
 SpecError is Shown {
   fn text(self) -> Text {
@@ -91,6 +95,8 @@ SpecError is Shown {
       :gradient_per_angle => "the gradient's per_angle has to be at least 1"
       :span_past_angle => "the gradient's span starts at or past the largest final angle"
       :threshold_above_torque => "the threshold torque is above the largest final torque"
+      :chord_too_short => "the gradient's chord has to be at least 1"
+      :chord_too_long => "the gradient's chord is too long for its span"
     }
   }
 }
@@ -124,6 +130,14 @@ pub fn Spec.check(self) fails SpecError {
   // A bolt could only meet these by overshooting a final limit and coming back.
   if @gradient.span.min >= @final_angle.max { fail :span_past_angle }
   if @threshold_torque > @final_torque.max { fail :threshold_above_torque }
+
+  if @gradient.chord is some(chord) {
+    if chord < 1 { fail :chord_too_short }
+
+    // A good bolt may go unsampled for a chord at each end, and still has to be measured over two.
+    reach = min(@gradient.span.max, @final_angle.max) - @gradient.span.min
+    if 4 * i128(chord) > reach { fail :chord_too_long }
+  }
 }
 
 // Judges the curve by windows that the caller already has.
@@ -266,6 +280,13 @@ internal spec fn is_sound(windows: Spec) -> Bool {
     and every limits in [windows.final_torque, windows.final_angle, band.rise] {
       limits.min <= limits.max
     }
+    and if band.chord is some(chord) { chord > 0 and has_room_for(windows, 4 * chord) }
+}
+
+// Whether this much angle fits in the span, before the largest final angle.
+spec fn has_room_for(windows: Spec, angle: Int) -> Bool {
+  span = windows.gradient.span
+  span.min + angle <= span.max and span.min + angle <= windows.final_angle.max
 }
 
 // Whether the spec has this fault, and none that comes before it in SpecError.
@@ -286,6 +307,8 @@ spec fn has_fault(windows: Spec, problem: SpecError) -> Bool {
     :gradient_per_angle => not (band.per_angle > 0)
     :span_past_angle => not (band.span.min < windows.final_angle.max)
     :threshold_above_torque => not (windows.threshold_torque <= windows.final_torque.max)
+    :chord_too_short => band.chord is some(chord) and not (chord > 0)
+    :chord_too_long => band.chord is some(chord) and not has_room_for(windows, 4 * chord)
   }
 }
 

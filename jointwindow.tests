@@ -279,7 +279,7 @@ test "a spec with several faults is refused for the first, until each is mended 
     final_torque: crossed,
     threshold_torque: 5001,
     final_angle: crossed,
-    gradient: GradientBand { span: crossed, rise: crossed, per_angle: 0 },
+    gradient: GradientBand { span: crossed, rise: crossed, per_angle: 0, chord: 0 },
   }
 
   expect refusal(windows) == :torque_limits
@@ -296,6 +296,10 @@ test "a spec with several faults is refused for the first, until each is mended 
   windows.gradient.span = bolt.gradient.span
   expect refusal(windows) == :threshold_above_torque
   windows.threshold_torque = bolt.threshold_torque
+  expect refusal(windows) == :chord_too_short
+  windows.gradient.chord = 6
+  expect refusal(windows) == :chord_too_long
+  windows.gradient.chord = 5
   expect refusal(windows) is none
 }
 
@@ -342,6 +346,8 @@ test "every spec error prints what's wrong" {
     :gradient_per_angle => "the gradient's per_angle has to be at least 1"
     :span_past_angle => "the gradient's span starts at or past the largest final angle"
     :threshold_above_torque => "the threshold torque is above the largest final torque"
+    :chord_too_short => "the gradient's chord has to be at least 1"
+    :chord_too_long => "the gradient's chord is too long for its span"
   }
 }
 

@@ -180,3 +180,22 @@ test "a late span is named before a high threshold, and after a bad per_angle" {
   windows.gradient.per_angle = 0
   expect spec_answer(windows) == "the gradient's per_angle has to be at least 1"
 }
+
+fn with_chord(chord: Int, windows: Spec = head_bolt) -> Spec {
+  Spec { ..windows, gradient: GradientBand { ..windows.gradient, chord } }
+}
+
+test "a chord below 1 is refused, after the older faults" {
+  expect spec_answer(with_chord(1)) == "accepted"
+  expect spec_answer(with_chord(each(0, -1, Int.min_value())))
+    == "the gradient's chord has to be at least 1"
+
+  expect spec_answer(with_chord(0, Spec { ..head_bolt, threshold_torque: 5001 })) == high_threshold
+}
+
+test "four chords have to fit in the span, up to the largest final angle" {
+  windows = each(head_bolt, with_span(400, 900))
+  expect spec_answer(with_chord(75, windows)) == "accepted"
+  expect spec_answer(with_chord(each(76, Int.max_value()), windows))
+    == "the gradient's chord is too long for its span"
+}
