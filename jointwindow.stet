@@ -35,7 +35,12 @@ pub table Reason        | description: Str {
 }
 
 // `sample` is where the window was left. It's none only if the curve has no samples to name.
-pub data Failure { reason: Reason, sample: Size? }
+pub data Failure {
+  reason: Reason,
+  sample: Size?,
+  // Where the gradient started, if one that was taken over a chord is too low or too high.
+  measured_from: Size? = none,
+}
 
 pub type Verdict = passed | failed(Failure)
 
@@ -43,7 +48,9 @@ Verdict is Shown {
   fn text(self) -> Text {
     :failed(failure) = self else return "pass"
     sample = failure.sample else return "fail: {failure.reason.description}"
-    "fail at sample {sample}: {failure.reason.description}"
+    named = "fail at sample {sample}: {failure.reason.description}"
+    from = failure.measured_from else return named
+    "{named}, measured from sample {from}"
   }
 }
 
@@ -212,11 +219,12 @@ fn judge_final(
   }
 }
 
-// Judges the gradient of each step that has both ends in the span. The angle mustn't go back
-// through any of the span either, or between two samples in it, or straying out of it could hide a
-// fault.
+// Judges the gradients between samples in the span: over each step, or else over a chord or more.
+// The angle mustn't go back through any of the span either, or between two samples in it, or
+// straying out of it could hide a fault.
 fn judge_gradient(curve: [Sample], start: Size, band: GradientBand) -> Verdict {
   require start < curve.size
+  require if band.chord is some(chord) { chord >= 1 }
 
   claim is_gradient_verdict(result, curve, start, band)
 
@@ -224,6 +232,8 @@ fn judge_gradient(curve: [Sample], start: Size, band: GradientBand) -> Verdict {
   var first = start, end = curve.size
   while first < end and not band.span.has(turn(origin, curve[first])) { first += 1 }
   while first < end and not band.span.has(turn(origin, curve[end - 1])) { end -= 1 }
+
+  var starts = Starts { first, end: first, floor: first, ceiling: first }
 
   // A step is named by the sample that it ends at. The one into the threshold sample doesn't count.
   for at in start + 1..curve.size {
@@ -235,24 +245,67 @@ fn judge_gradient(curve: [Sample], start: Size, band: GradientBand) -> Verdict {
       curve[first].angle <= curve[i].angle <= curve[min(at, end) - 1].angle
     }
 
-    from = curve[at - 1]
-    to = curve[at]
-    if to.angle < from.angle {
-      meets_span = turn(origin, from) >= band.span.min and turn(origin, to) <= band.span.max
+    from = turn(origin, curve[at - 1])
+    to = turn(origin, curve[at])
+    if to < from {
+      meets_span = from >= band.span.min and to <= band.span.max
       if meets_span or first < at < end { return failed_at(at, :turned_back) }
-    } else if band.span.has(turn(origin, from)) and band.span.has(turn(origin, to)) {
-      if gradient_fault(from, to, band) is some(reason) { return failed_at(at, reason) }
+    } else if band.chord is some(chord) {
+      if band.span.has(to) {
+        starts.advance(curve, at, chord, band)
+        if starts.find_fault(curve, at, band) is some(failure) { return :failed(failure) }
+      }
+    } else if band.span.has(from) and band.span.has(to) {
+      if gradient_fault(curve[at - 1], curve[at], band) is some(reason) {
+        return failed_at(at, reason)
+      }
     }
   }
 
-  if first < end and curve[first].angle < curve[end - 1].angle { return :passed }
+  // Over two chords, each sample is a chord or more from the first or the last, and so was judged.
+  enough = if band.chord is some(chord) { 2 * i128(chord) } else { 1 }
+  if first < end and turn(curve[first], curve[end - 1]) >= enough { return :passed }
 
-  // Nothing was measured, and that mustn't count as a pass.
+  // Too little was measured, and that mustn't count as a pass.
   for at in start..curve.size {
     if turn(origin, curve[at]) > band.span.max { return failed_at(at, :no_gradient) }
   }
 
   failed_at(curve.size - 1, :no_gradient)
+}
+
+// The samples `first..end`, which are in the span and a chord or more behind the one being judged.
+// Each sets a least and a most torque for later samples, along lines with the band's two slopes.
+// Lines of one slope never cross, so only the tightest of each has to be tried: `floor` sets the
+// highest least, and `ceiling` the lowest most. That keeps the time from growing with the chord.
+data Starts { first: Size, end: Size, floor: Size, ceiling: Size }
+
+// Takes in the samples that are now a chord or more behind sample `at`.
+fn Starts.advance(edit self, curve: [Sample], at: Size, chord: Int, band: GradientBand) {
+  while turn(curve[@end], curve[at]) >= chord {
+    next = curve[@end]
+    if gradient_fault(curve[@floor], next, band) != :too_low { @floor = @end }
+    if gradient_fault(curve[@ceiling], next, band) != :too_high { @ceiling = @end }
+    @end += 1
+  }
+}
+
+// Finds the latest start whose gradient to sample `at` is outside the band.
+fn Starts.find_fault(self, curve: [Sample], at: Size, band: GradientBand) -> Failure? {
+  if @first == @end { return none }
+  if gradient_fault(curve[@floor], curve[at], band) is none
+      and gradient_fault(curve[@ceiling], curve[at], band) is none {
+    return none
+  }
+
+  // There's a fault, which ends the judging, so this search runs once for a curve.
+  for from in reverse @first..@end {
+    if gradient_fault(curve[from], curve[at], band) is some(reason) {
+      return Failure { reason, sample: at, measured_from: from }
+    }
+  }
+
+  none
 }
 
 fn Limits.has(self, reading: i128) -> Bool { @min <= reading <= @max }

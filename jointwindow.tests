@@ -22,6 +22,10 @@ fn by_degrees(torques: [Int]) -> List<Sample> {
 
 fn failure(reason: Reason, sample: Size?) -> Verdict { :failed(Failure { reason, sample }) }
 
+fn measured(reason: Reason, sample: Size, measured_from: Size) -> Verdict {
+  :failed(Failure { reason, sample, measured_from })
+}
+
 fn torque_verdict(torques: [Int]) -> Verdict { judge(by_degrees(torques), bolt).torque }
 
 test "a final torque on a limit passes, and one a hundredth beyond it fails" {
@@ -213,6 +217,25 @@ test "a bolt that yields past the span and springs back into it is blamed for tu
     == failure(:turned_back, 5)
 }
 
+test "a gradient over a chord is exact at the ends of an Int" {
+  top = Int.max_value()
+  band = GradientBand {
+    span: Limits { min: 1, max: top },
+    rise: Limits { min: top, max: top },
+    per_angle: top,
+    chord: top / 4,
+  }
+
+  windows = Spec { ..bolt, final_angle: Limits { min: 0, max: top }, gradient: band }
+  step = top / 4
+  var curve = curve_of([(0, 1000), (1, 1), (1 + step, 1 + step), (1 + 2 * step, 1 + 2 * step)])
+  expect judge(curve, windows).gradient == :passed
+  curve[3].torque += 1
+  expect judge(curve, windows).gradient == measured(:too_high, 3, 2)
+  curve[3].torque = Int.min_value()
+  expect judge(curve, windows).gradient == measured(:too_low, 3, 2)
+}
+
 const good_curve = by_degrees([0, 1000, 2000, 3000, 4000])
 
 test "a curve is judged by the spec of its own joint" {
@@ -314,6 +337,7 @@ test "a verdict prints with its sample and its reason" {
   expect "{Verdict.passed}" == "pass"
   expect "{failure(:too_high, 7)}" == "fail at sample 7: too high"
   expect "{failure(:empty_curve, none)}" == "fail: the curve has no samples"
+  expect "{measured(:too_low, 7, 0)}" == "fail at sample 7: too low, measured from sample 0"
 }
 
 // These two have no `else`, so a new case doesn't compile until its words are here.

@@ -199,3 +199,68 @@ test "four chords have to fit in the span, up to the largest final angle" {
   expect spec_answer(with_chord(each(76, Int.max_value()), windows))
     == "the gradient's chord is too long for its span"
 }
+
+const steady: List<(Int, Int)> = [
+  (0, 1000),
+  (100, 1600),
+  (150, 1900),
+  (200, 2200),
+  (250, 2500),
+  (300, 2800),
+  (350, 3100),
+  (400, 3400),
+  (600, 4600),
+]
+
+// The steady curve, with these points put in after one of its samples.
+fn steady_with(after: Size, points: List<(Int, Int)>) -> List<(Int, Int)> {
+  var curve = copy steady
+  for i, point in points { curve.insert(after + 1 + i, point) }
+  curve
+}
+
+// What's printed for the gradient, with a chord of 50.
+fn over_chord(points: [(Int, Int)], windows: Spec = head_bolt) -> Text {
+  "{judge_points(points, with_chord(50, windows)).gradient}"
+}
+
+test "noise between samples that are closer than a chord doesn't fail a bolt" {
+  noisy = steady_with(3, [(200, 2210), (201, 2195)])
+  expect judge_points(steady, with_chord(50)).passed()
+  expect judge_points(noisy, with_chord(50)).passed()
+  expect "{judge_points(noisy).gradient}" == "fail at sample 4: too high"
+}
+
+test "a gradient over a chord passes on a limit, and fails beyond it with both of its samples" {
+  expect judge_points(steady_with(3, [(200, 2300)]), with_chord(50)).passed()
+
+  report = judge_points(steady_with(3, [(200, 2301)]), with_chord(50))
+  expect "{report.gradient}" == "fail at sample 4: too high, measured from sample 2"
+  expect report.gradient == :failed(Failure { reason: :too_high, sample: 4, measured_from: 2 })
+  expect not report.passed()
+}
+
+test "turning back fails however much less than a chord it is, and before a bad gradient" {
+  expect over_chord(steady_with(3, [(199, 2194)])) == "fail at sample 4: turned back"
+  expect over_chord(steady_with(3, [(199, 9000)])) == "fail at sample 4: turned back"
+}
+
+test "a gradient is taken from every sample a chord or more back, and not just the nearest" {
+  expect over_chord(steady_with(3, [(240, 2260)]))
+    == "fail at sample 6: too high, measured from sample 4"
+}
+
+test "of several bad gradients that end at a sample, the latest to start is named" {
+  expect over_chord(steady_with(1, [(100, 1490), (100, 1710)]))
+    == "fail at sample 4: too low, measured from sample 3"
+
+  expect over_chord(steady_with(1, [(100, 1710), (100, 1490)]))
+    == "fail at sample 4: too high, measured from sample 3"
+}
+
+test "the span has to be measured over two chords" {
+  begun = [(0, 1000), (410, 3460), (460, 3760)]
+  expect judge_points(begun + [(510, 4060)], with_chord(50, with_span(400, 900))).passed()
+  expect over_chord(begun + [(509, 4054)], with_span(400, 900))
+    == "fail at sample 3: no gradient in the span"
+}
