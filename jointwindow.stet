@@ -32,6 +32,7 @@ pub table Reason        | description: Str {
   no_gradient           | "no gradient in the span"
   threshold_not_reached | "threshold torque not reached"
   empty_curve           | "the curve has no samples"
+  gap                   | "gap in the span"
 }
 
 // `sample` is where the window was left. It's none only if the curve has no samples to name.
@@ -255,6 +256,8 @@ fn judge_gradient(curve: [Sample], start: Size, band: GradientBand) -> Verdict {
         starts.advance(curve, at, chord, band)
         if starts.find_fault(curve, at, band) is some(failure) { return :failed(failure) }
       }
+
+      if min(to, band.span.max) - max(from, band.span.min) > chord { return failed_at(at, :gap) }
     } else if band.span.has(from) and band.span.has(to) {
       if gradient_fault(curve[at - 1], curve[at], band) is some(reason) {
         return failed_at(at, reason)

@@ -351,6 +351,7 @@ test "every reason prints in its own words" (sample: Size) {
       :no_gradient => "no gradient in the span"
       :threshold_not_reached => "threshold torque not reached"
       :empty_curve => "the curve has no samples"
+      :gap => "gap in the span"
     }
 
     expect "{failure(reason, sample)}" == "fail at sample {sample}: {words}"

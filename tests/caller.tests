@@ -264,3 +264,31 @@ test "the span has to be measured over two chords" {
   expect over_chord(begun + [(509, 4054)], with_span(400, 900))
     == "fail at sample 3: no gradient in the span"
 }
+
+test "a step through more than a chord of the span is a gap, but only with a chord" {
+  sparse = [(0, 1000), (100, 1600), (101, 1606), (600, 4600)]
+  expect over_chord(sparse) == "fail at sample 3: gap in the span"
+  expect judge_points(sparse).passed()
+}
+
+test "only the part of a step that's within the span counts toward a gap" {
+  expect over_chord([(0, 1000), (151, 1906), (200, 2200), (600, 4600)])
+    == "fail at sample 1: gap in the span"
+
+  inner = steady.filter(((angle, _)) => angle != 100 and angle != 400)
+  expect judge_points(inner, with_chord(50)).passed()
+}
+
+test "a step over the whole span is a gap, unless it ends at the threshold sample" {
+  expect over_chord([(0, 1000), (600, 4600)]) == "fail at sample 1: gap in the span"
+  expect over_chord([(-600, 0), (0, 1000)], with_span(0, 400))
+    == "fail at sample 1: no gradient in the span"
+}
+
+test "a bad gradient is named before a gap at the same sample, and after an earlier one" {
+  expect over_chord([(0, 1000), (100, 1600), (200, 1900), (600, 4600)])
+    == "fail at sample 2: too low, measured from sample 1"
+
+  expect over_chord([(0, 1000), (100, 1600), (200, 2200), (250, 0), (240, 0)])
+    == "fail at sample 2: gap in the span"
+}
