@@ -1,0 +1,92 @@
+// The gradient window against a slow model, which compares every pair as README.md says to.
+import jointwindow { Failure, GradientBand, Limits, Reason, Sample, Spec, Verdict }
+import random
+
+fn failure(reason: Reason, sample: Size, measured_from: Size? = none) -> Verdict {
+  :failed(Failure { reason, sample, measured_from })
+}
+
+// Every curve here reaches the threshold at sample 0 and angle 0, so its angles are already
+// counted.
+fn model(curve: [Sample], band: GradientBand) -> Verdict {
+  span = band.span
+  inside = List.filled_by(curve.size, i => i).filter(i => span.min <= curve[i].angle <= span.max)
+  for at in 1..curve.size {
+    before = curve[at - 1].angle
+    angle = curve[at].angle
+    if angle < before {
+      if inside.has(at - 1) or inside.has(at) { return failure(:turned_back, at) }
+      if before > span.max and angle < span.min { return failure(:turned_back, at) }
+      if inside.any(i => i < at) and inside.any(i => i > at) { return failure(:turned_back, at) }
+    }
+
+    for from in reverse 0..at {
+      run = angle - curve[from].angle
+      rise = (curve[at].torque - curve[from].torque) * band.per_angle
+      is_taken = if band.chord is some(chord) { run >= chord } else { from == at - 1 }
+      if not (is_taken and inside.has(from) and inside.has(at)) { continue }
+      named: Size? = if band.chord is none { none } else { from }
+      if rise < run * band.rise.min { return failure(:too_low, at, named) }
+      if rise > run * band.rise.max { return failure(:too_high, at, named) }
+    }
+
+    var skipped = 0
+    for tenth in span.min..span.max {
+      if before <= tenth < angle { skipped += 1 }
+    }
+
+    if band.chord is some(chord) and skipped > chord { return failure(:gap, at) }
+  }
+
+  enough = if band.chord is some(chord) { 2 * chord } else { 1 }
+  if inside.any(i => inside.any(j => curve[j].angle - curve[i].angle >= enough)) { return :passed }
+  failure(:no_gradient, curve.find_where(sample => sample.angle > span.max) else curve.size - 1)
+}
+
+// Mostly short steps along the band, so that a fault is often deep in the span.
+fn random_curve(edit rng: random.Rng) -> List<Sample> {
+  var curve: List<Sample> = [Sample { torque: 0, angle: 0 }], angle = 0
+  noise = 1 + rng.below(4)
+  for _ in 0..rng.below(24) {
+    angle += if rng.below(16) == 0 { rng.below(41) - 20 } else { rng.below(3) }
+    curve.push(Sample { torque: angle + rng.below(noise), angle })
+  }
+
+  curve
+}
+
+fn random_spec(edit rng: random.Rng) -> Spec {
+  chord = rng.below(4)
+  span_start = rng.below(4)
+  gradient = GradientBand {
+    span: Limits { min: span_start, max: span_start + 12 + rng.below(4) },
+    rise: Limits { min: 2 - rng.below(4), max: 2 + rng.below(4) },
+    per_angle: 2,
+    chord: if chord == 0 { none } else { chord },
+  }
+
+  wide = Limits { min: 0, max: 100 }
+  Spec { final_torque: wide, threshold_torque: 0, final_angle: wide, gradient }
+}
+
+test "the gradient's verdict is the model's, with a chord and without" (seed: Int) {
+  var rng = random.new(seed)
+  for _ in 0..200 {
+    curve = random_curve(edit rng)
+    windows = random_spec(edit rng)
+    expect jointwindow.judge(curve, windows).gradient == model(curve, windows.gradient)
+  }
+}
+
+test "the random curves end in every way that a gradient with a chord can" {
+  var rng = random.new(1), seen = Set<Text>()
+  for _ in 0..2000 {
+    curve = random_curve(edit rng)
+    band = random_spec(edit rng).gradient
+    if band.chord is none { continue }
+    seen.add(if model(curve, band) is :failed(found) { found.reason.name } else { "passed" })
+  }
+
+  expect seen
+    == Set<Text>.of(["passed", "too_low", "too_high", "turned_back", "gap", "no_gradient"])
+}
