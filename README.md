@@ -50,7 +50,8 @@ demo/main.stet is a longer example.
 | `spec.check()` | Refuses a spec that makes no sense, so that you can find it before a bolt does. |
 
 A `Report` has the verdicts `torque`, `angle` and `gradient`, and the `threshold_sample` that angle
-was counted from. A verdict is `:passed`, or `:failed(Failure { reason, sample })`.
+was counted from. A verdict is `:passed`, or `:failed(Failure { reason, sample, measured_from })`.
+`measured_from` is none unless a gradient over a [chord](#a-chord) was too low or too high.
 
 The lookup is a `readonly fn`. It may read a Map, a file or a `readonly` operation of your own port,
 but a lookup that changes any of them, or the curve, doesn't compile (except in a web page, below).
@@ -68,25 +69,73 @@ go. A peak isn't held to the limits: a bolt that peaks at 900 Nm and ends at 45 
 Angle is counted from the first sample at or above the threshold torque.
 
 **The span** is a stretch of that counted angle. It may end past the final angle, and a curve may end
-inside it. Two samples in it at different angles are enough, however little of it they cover.
+inside it. With no chord, two samples in it at different angles are enough, however little of it they
+cover.
 
-**The gradient** is taken from each sample to the next, where both are in the span. Nothing is
-interpolated or rounded. Torque that changes at a standing angle is outside any band, so hand over
-one sample for each angle, far enough apart for noise not to matter.
+**The gradient** is never interpolated or rounded. With no chord, it's taken from each sample to the
+next, where both are in the span. Torque that changes at a standing angle is then outside any band,
+and noise decides the gradient of a finely sampled curve, so give such a curve a chord.
+
+**With a chord,** the gradient is taken between every two samples in the span that are a chord or more
+apart. Closer samples aren't compared. The span needs two samples that are at least two chords apart.
+A step after the threshold sample is a **gap** if it turns forward through more than a chord of the
+span. Only the part of the step within the span counts, whether or not its samples are in it.
 
 **Turning back** fails the gradient if either sample of the step is in the span, if the step jumps
 from past the span to before it, or if it lies between two samples in the span. So a bolt that backs
 out of the span fails, and so does one that springs back into it. Only steps after the threshold
-sample count. Any other step may go back.
+sample count. Any other step may go back. A chord changes none of this, however small the step.
 
 | Reason | Window | The sample that it names |
 |-|-|-|
 | `:too_high` | torque, angle | The first of those that stay above the window to the end |
 | `:too_low` | torque, angle | The first of those that stay below the window to the end, or the last sample if the curve never got up to it |
-| `:too_low`, `:too_high`, `:turned_back` | gradient | The end of the first step that breaks one of the gradient's rules above |
-| `:no_gradient` | gradient | No step breaks a rule, but the span has no two samples at different angles. It names the first sample past the span, or else the last |
+| `:turned_back`, `:too_low`, `:too_high`, `:gap` | gradient | The first that ends a step or a gradient which breaks a rule above. If it breaks several, the reasons come in this order. With a chord, the bad gradient that starts latest decides between too low and too high, and its start is `measured_from` |
+| `:no_gradient` | gradient | No rule is broken, but the span has no two samples at different angles, or with a chord, two chords apart. It names the first sample past the span, or else the last |
 | `:threshold_not_reached` | angle, gradient | The last sample |
 | `:empty_curve` | all | None |
+
+## A chord
+A chord is the shortest angle that a gradient is taken over. It lets you hand over a noisy curve as it
+was sampled. Here the head bolt gets one of 5 degrees, and a curve with a sample every half degree:
+
+```stet
+const chorded = Spec { ..head_bolt, gradient: GradientBand { ..head_bolt.gradient, chord: 50 } }
+
+fn main() {
+  // It rises by 0.6 Nm a degree, and every other sample reads 0.2 Nm high.
+  var curve = List.filled_by(121, i => Sample { torque: 1000 + 30 * i + i % 2 * 20, angle: 5 * i })
+  Console.print("{jointwindow.judge(curve, head_bolt).gradient}")  // fail at sample 21: too high
+  Console.print("{jointwindow.judge(curve, chorded).gradient}")  // pass
+
+  curve[60].torque -= 150
+  Console.print("{jointwindow.judge(curve, chorded).gradient}")
+  // fail at sample 60: too low, measured from sample 50
+}
+```
+
+A million samples take about 25 ms, whatever the chord.
+
+**Choose the shortest chord that clears the noise.**
+- Divide the noise, from its lowest to its highest, by the margin between a good bolt's gradient and
+  the nearer limit of the band. Noise of ±0.1 Nm is 0.2 Nm. A head bolt that rises by 0.6 Nm a degree
+  has a margin of 0.2 Nm a degree, so its chord has to be at least 1 degree, or 10. One that rises by
+  0.75 needs 4 degrees. Work from the worst noise and the good bolt that's nearest a limit, since one
+  bad pair fails the joint.
+- It has to be at least the longest step between two samples, at the tool's top speed, or that step is
+  a gap.
+- It can be at most a quarter of the span, up to the largest final angle. If good bolts stop inside the
+  span, leave them room for two samples in it that are two chords apart.
+
+**A chord hides whatever it can't tell from noise.** A slip, a spike or a stall passes so long as every
+gradient across it, over a chord or more, stays in the band. So a longer chord or a wider band hides
+more. With the chord above and a sample at each tenth of a degree:
+- A head bolt that rises by 0.6 Nm a degree can suddenly lose or gain 1 Nm, for one sample or for good,
+  or stop rising for 1.6 degrees, and still pass.
+- One that rises by 0.8 Nm a degree can suddenly lose 2 Nm.
+
+Sparser samples can hide more. Up to a chord at each end of the span may have no sample at all, and
+nothing is seen there.
 
 ## What's proved
 For every curve and every spec, over the whole range of an Int:

@@ -3,6 +3,7 @@
 import jointwindow {
   Failure, GradientBand, Limits, Reason, Report, Sample, Spec, SpecError, Verdict,
 }
+import random
 
 const head_bolt = Spec {
   final_torque: Limits { min: 4000, max: 5000 },
@@ -291,4 +292,38 @@ test "a bad gradient is named before a gap at the same sample, and after an earl
 
   expect over_chord([(0, 1000), (100, 1600), (200, 2200), (250, 0), (240, 0)])
     == "fail at sample 2: gap in the span"
+}
+
+test "the README's chord example gives the verdicts that it says" {
+  var curve = List.filled_by(121, i => Sample { torque: 1000 + 30 * i + i % 2 * 20, angle: 5 * i })
+  expect "{jointwindow.judge(curve, head_bolt).gradient}" == "fail at sample 21: too high"
+  expect "{jointwindow.judge(curve, with_chord(50)).gradient}" == "pass"
+
+  curve[60].torque -= 150
+  expect "{jointwindow.judge(curve, with_chord(50)).gradient}"
+    == "fail at sample 60: too low, measured from sample 50"
+}
+
+test "200 good bolts with 0.1 Nm of noise all pass with a chord of a degree or more" (seed: Int) {
+  var rng = random.new(seed)
+  for _ in 0..200 {
+    points = List.filled_by(121, i => (5 * i, 1000 + 30 * i + rng.below(21) - 10))
+    expect not judge_points(points).passed()
+    for chord in [10, 50, 75] { expect judge_points(points, with_chord(chord)).passed() }
+  }
+}
+
+// Whether the gradient passes with a chord of 50, given the torque gained at each tenth of a
+// degree.
+fn is_hidden(gained: pure fn(Int) -> Int) -> Bool {
+  over_chord(List.filled_by(601, angle => (angle, 1000 + gained(angle)))) == "pass"
+}
+
+test "a chord hides just the faults that the README says" {
+  (more, hides) = each((0, true), (1, false))
+  jump = each(-1, 1) * (100 + more)
+  expect is_hidden(angle => 6 * angle + if angle == 250 { jump } else { 0 }) == hides
+  expect is_hidden(angle => 6 * angle + if angle >= 250 { jump } else { 0 }) == hides
+  expect is_hidden(angle => 6 * (angle - (angle - 250).clamp(0, 16 + more))) == hides
+  expect is_hidden(angle => 8 * angle - if angle >= 250 { 200 + more } else { 0 }) == hides
 }
