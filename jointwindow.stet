@@ -246,22 +246,24 @@ fn judge_gradient(curve: [Sample], start: Size, band: GradientBand) -> Verdict {
       curve[first].angle <= curve[i].angle <= curve[min(at, end) - 1].angle
     }
 
-    from = turn(origin, curve[at - 1])
-    to = turn(origin, curve[at])
-    if to < from {
-      meets_span = from >= band.span.min and to <= band.span.max
-      if meets_span or first < at < end { return failed_at(at, :turned_back) }
+    from = curve[at - 1]
+    to = curve[at]
+    if to.angle < from.angle {
+      if first < at < end or band.span.overlap(turn(origin, to), turn(origin, from)) >= 0 {
+        return failed_at(at, :turned_back)
+      }
     } else if band.chord is some(chord) {
-      if band.span.has(to) {
+      if band.span.has(turn(origin, to)) {
         starts.advance(curve, at, chord, band)
         if starts.find_fault(curve, at, band) is some(failure) { return :failed(failure) }
       }
 
-      if min(to, band.span.max) - max(from, band.span.min) > chord { return failed_at(at, :gap) }
-    } else if band.span.has(from) and band.span.has(to) {
-      if gradient_fault(curve[at - 1], curve[at], band) is some(reason) {
-        return failed_at(at, reason)
+      if band.span.overlap(turn(origin, from), turn(origin, to)) > chord {
+        return failed_at(at, :gap)
       }
+    } else if first < at < end and band.span.has(turn(origin, to)) {
+      // The step started in the span too, or an earlier one would have turned back.
+      if gradient_fault(from, to, band) is some(reason) { return failed_at(at, reason) }
     }
   }
 
@@ -312,6 +314,10 @@ fn Starts.find_fault(self, curve: [Sample], at: Size, band: GradientBand) -> Fai
 }
 
 fn Limits.has(self, reading: i128) -> Bool { @min <= reading <= @max }
+
+// How much of `low` to `high` is within the limits. It's 0 if they only touch, and less if they
+// don't.
+fn Limits.overlap(self, low: i128, high: i128) -> i128 { min(high, @max) - max(low, @min) }
 
 // Compares rise / run with the band by cross-multiplying, so nothing is rounded. At a standing
 // angle that allows no change of torque at all.
