@@ -225,6 +225,7 @@ fn judge_final(
 // straying out of it could hide a fault.
 fn judge_gradient(curve: [Sample], start: Size, band: GradientBand) -> Verdict {
   require start < curve.size
+  require band.span.min <= band.span.max and band.rise.min <= band.rise.max
   require if band.chord is some(chord) { chord >= 1 }
 
   claim is_gradient_verdict(result, curve, start, band)
@@ -242,14 +243,20 @@ fn judge_gradient(curve: [Sample], start: Size, band: GradientBand) -> Verdict {
     invariant keeps_to_band(curve, start, band, at)
 
     // No step in the span has gone back, so its two ends alone tell how far the bolt turned there.
-    invariant every i in first..min(at, end) {
-      curve[first].angle <= curve[i].angle <= curve[min(at, end) - 1].angle
+    invariant goes_forward(curve, first, min(at, end))
+
+    // The starts only grow, since a sample that's a chord behind one is as far behind the next.
+    invariant starts.first == first and has_tightest(starts, curve, band)
+    invariant if starts.end > first {
+      band.chord is some(chord)
+        and starts.end < min(at, end)
+        and curve[starts.end - 1].angle + chord <= curve[min(at, end) - 1].angle
     }
 
     from = curve[at - 1]
     to = curve[at]
     if to.angle < from.angle {
-      if first < at < end or band.span.overlap(turn(origin, to), turn(origin, from)) >= 0 {
+      if first < at < end or overlap(band.span, origin, to, from) >= 0 {
         return failed_at(at, :turned_back)
       }
     } else if band.chord is some(chord) {
@@ -258,9 +265,7 @@ fn judge_gradient(curve: [Sample], start: Size, band: GradientBand) -> Verdict {
         if starts.find_fault(curve, at, band) is some(failure) { return :failed(failure) }
       }
 
-      if band.span.overlap(turn(origin, from), turn(origin, to)) > chord {
-        return failed_at(at, :gap)
-      }
+      if overlap(band.span, origin, from, to) > chord { return failed_at(at, :gap) }
     } else if first < at < end and band.span.has(turn(origin, to)) {
       // The step started in the span too, or an earlier one would have turned back.
       if gradient_fault(from, to, band) is some(reason) { return failed_at(at, reason) }
@@ -287,7 +292,19 @@ data Starts { first: Size, end: Size, floor: Size, ceiling: Size }
 
 // Takes in the samples that are now a chord or more behind sample `at`.
 fn Starts.advance(edit self, curve: [Sample], at: Size, chord: Int, band: GradientBand) {
+  proved require chord >= 1 and band.rise.min <= band.rise.max
+  proved require @end <= at and goes_forward(curve, @first, at + 1)
+  proved require has_tightest(self, curve, band)
+  proved require if @end > @first { curve[@end - 1].angle + chord <= curve[at].angle }
+
+  claim @first == old @first and @end <= at and has_tightest(self, curve, band)
+  claim every i in @first..at { (i < @end) == (curve[i].angle + chord <= curve[at].angle) }
+
   while turn(curve[@end], curve[at]) >= chord {
+    invariant @first == old @first and @end <= at and has_tightest(self, curve, band)
+    invariant if @end > @first { curve[@end - 1].angle + chord <= curve[at].angle }
+    decreases at - @end
+
     next = curve[@end]
     if gradient_fault(curve[@floor], next, band) != :too_low { @floor = @end }
     if gradient_fault(curve[@ceiling], next, band) != :too_high { @ceiling = @end }
@@ -297,6 +314,19 @@ fn Starts.advance(edit self, curve: [Sample], at: Size, chord: Int, band: Gradie
 
 // Finds the latest start whose gradient to sample `at` is outside the band.
 fn Starts.find_fault(self, curve: [Sample], at: Size, band: GradientBand) -> Failure? {
+  proved require @end <= at and goes_forward(curve, @first, at + 1)
+  proved require has_tightest(self, curve, band)
+
+  claim if result is some(failure) {
+    failure.sample == at
+      and failure.measured_from is some(from)
+      and @first <= from < @end
+      and is_gradient_fault(failure.reason, curve[from], curve[at], band)
+      and every i in from + 1..@end { is_in_band(curve[i], curve[at], band) }
+  } else {
+    every i in @first..@end { is_in_band(curve[i], curve[at], band) }
+  }
+
   if @first == @end { return none }
   if gradient_fault(curve[@floor], curve[at], band) is none
       and gradient_fault(curve[@ceiling], curve[at], band) is none {
@@ -305,6 +335,8 @@ fn Starts.find_fault(self, curve: [Sample], at: Size, band: GradientBand) -> Fai
 
   // There's a fault, which ends the judging, so this search runs once for a curve.
   for from in reverse @first..@end {
+    invariant every i in from..@end { is_in_band(curve[i], curve[at], band) }
+
     if gradient_fault(curve[from], curve[at], band) is some(reason) {
       return Failure { reason, sample: at, measured_from: from }
     }
@@ -315,9 +347,11 @@ fn Starts.find_fault(self, curve: [Sample], at: Size, band: GradientBand) -> Fai
 
 fn Limits.has(self, reading: i128) -> Bool { @min <= reading <= @max }
 
-// How much of `low` to `high` is within the limits. It's 0 if they only touch, and less if they
-// don't.
-fn Limits.overlap(self, low: i128, high: i128) -> i128 { min(high, @max) - max(low, @min) }
+// How much of the span lies between the two samples. It's 0 if they only touch it, and less if they
+// miss it.
+fn overlap(span: Limits, origin: Sample, low: Sample, high: Sample) -> i128 {
+  min(turn(origin, high), span.max) - max(turn(origin, low), span.min)
+}
 
 // Compares rise / run with the band by cross-multiplying, so nothing is rounded. At a standing
 // angle that allows no change of torque at all.
@@ -395,7 +429,10 @@ internal spec fn is_report_of(report: Report, curve: [Sample], windows: Spec) ->
 }
 
 spec fn is_failure(verdict: Verdict, reason: Reason, sample: Int?) -> Bool {
-  verdict is :failed(failure) and failure.reason == reason and failure.sample == sample
+  verdict is :failed(failure)
+    and failure.reason == reason
+    and failure.sample == sample
+    and failure.measured_from is none
 }
 
 spec fn is_threshold_sample(curve: [Sample], at: Int, threshold: Int) -> Bool {
@@ -415,7 +452,7 @@ spec fn is_final_verdict(verdict: Verdict, readings: [Int], start: Int, limits: 
   last = readings.size - 1
   :failed(failure) = verdict else return limits.min <= readings[last] <= limits.max
   at = failure.sample else return false
-  start <= at <= last and match failure.reason {
+  start <= at <= last and failure.measured_from is none and match failure.reason {
     :too_high => (every i in at..readings.size { readings[i] > limits.max })
       and (at == start or readings[at - 1] <= limits.max)
     :too_low => (every i in at..readings.size { readings[i] < limits.min })
@@ -433,22 +470,39 @@ spec fn is_gradient_verdict(
   band: GradientBand,
 ) -> Bool {
   :failed(failure) = verdict
-    else return keeps_to_band(curve, start, band, curve.size)
-      and has_gradient(curve, start, band.span)
+    else return keeps_to_band(curve, start, band, curve.size) and has_gradient(curve, start, band)
 
   at = failure.sample else return false
   0 <= start <= at < curve.size
+    and (failure.measured_from is not none)
+      == (band.chord is not none and failure.reason is :too_low | :too_high)
     and if failure.reason is :no_gradient {
       keeps_to_band(curve, start, band, curve.size)
-        and not has_gradient(curve, start, band.span)
+        and not has_gradient(curve, start, band)
         and (every i in start..at { curve[i].angle - curve[start].angle <= band.span.max })
         and (at == curve.size - 1 or curve[at].angle - curve[start].angle > band.span.max)
     } else {
-      is_judged_step(curve, start, band.span, at)
-        and keeps_to_band(curve, start, band, at)
-        and (failure.reason is :turned_back or has_ends_in_span(curve, start, band.span, at))
-        and is_step_fault(failure.reason, curve[at - 1], curve[at], band)
+      keeps_to_band(curve, start, band, at) and is_first_reason(failure, curve, start, band, at)
     }
+}
+
+// Whether sample `at` breaks the rule that the failure gives, and none that comes before that one.
+spec fn is_first_reason(
+  failure: Failure,
+  curve: [Sample],
+  start: Int,
+  band: GradientBand,
+  at: Int,
+) -> Bool {
+  if turns_back(curve, start, band.span, at) { return failure.reason is :turned_back }
+  if failure.reason is :gap {
+    return are_in_band(curve, start, band, 0, at) and is_gap(curve, start, band, at)
+  }
+
+  from: Int = failure.measured_from else at - 1
+  is_taken(curve, start, band, from, at)
+    and is_gradient_fault(failure.reason, curve[from], curve[at], band)
+    and are_in_band(curve, start, band, from + 1, at)
 }
 
 spec fn is_in_span(curve: [Sample], start: Int, span: Limits, at: Int) -> Bool {
@@ -467,35 +521,63 @@ spec fn is_judged_step(curve: [Sample], start: Int, span: Limits, at: Int) -> Bo
         and any i in at..curve.size { is_in_span(curve, start, span, i) }))
 }
 
-spec fn has_ends_in_span(curve: [Sample], start: Int, span: Limits, at: Int) -> Bool {
-  is_in_span(curve, start, span, at - 1) and is_in_span(curve, start, span, at)
+spec fn turns_back(curve: [Sample], start: Int, span: Limits, at: Int) -> Bool {
+  is_judged_step(curve, start, span, at) and curve[at].angle < curve[at - 1].angle
 }
 
-// Whether the bolt turned forward between two samples in the span.
-spec fn has_gradient(curve: [Sample], start: Int, span: Limits) -> Bool {
+// Whether the step that ends at sample `at` turns forward through more than a chord of the span.
+spec fn is_gap(curve: [Sample], start: Int, band: GradientBand, at: Int) -> Bool {
+  chord = band.chord else return false
+  if not (0 <= start < at < curve.size) { return false }
+  entered = max(curve[at - 1].angle, curve[start].angle + band.span.min)
+  left = min(curve[at].angle, curve[start].angle + band.span.max)
+  entered + chord < left
+}
+
+// Whether a gradient is taken between these two samples.
+spec fn is_taken(curve: [Sample], start: Int, band: GradientBand, from: Int, to: Int) -> Bool {
+  from < to
+    and is_in_span(curve, start, band.span, from)
+    and is_in_span(curve, start, band.span, to)
+    and if band.chord is some(chord) {
+      curve[from].angle + chord <= curve[to].angle
+    } else {
+      from + 1 == to
+    }
+}
+
+// Whether each gradient that's taken to sample `to`, from `earliest` or later, is in the band.
+spec fn are_in_band(
+  curve: [Sample],
+  start: Int,
+  band: GradientBand,
+  earliest: Int,
+  to: Int,
+) -> Bool {
+  every from in earliest..to {
+    if is_taken(curve, start, band, from, to) { is_in_band(curve[from], curve[to], band) }
+  }
+}
+
+// Whether the bolt turned forward between two samples in the span, by two chords if it has one.
+spec fn has_gradient(curve: [Sample], start: Int, band: GradientBand) -> Bool {
   any j in 0..curve.size {
     any i in 0..j {
-      is_in_span(curve, start, span, i)
-        and is_in_span(curve, start, span, j)
+      is_in_span(curve, start, band.span, i)
+        and is_in_span(curve, start, band.span, j)
         and curve[i].angle < curve[j].angle
+        and if band.chord is some(chord) { curve[i].angle + 2 * chord <= curve[j].angle }
     }
   }
 }
 
-// Whether each step that's judged is good, among the first `count` samples.
+// Whether none of the first `count` samples breaks a rule.
 spec fn keeps_to_band(curve: [Sample], start: Int, band: GradientBand, count: Int) -> Bool {
   every at in 1..min(count, curve.size) {
-    if is_judged_step(curve, start, band.span, at) { is_good_step(curve, start, band, at) }
+    not turns_back(curve, start, band.span, at)
+      and are_in_band(curve, start, band, 0, at)
+      and not is_gap(curve, start, band, at)
   }
-}
-
-// The step doesn't go back, and if it has a gradient in the span, that's in the band.
-spec fn is_good_step(curve: [Sample], start: Int, band: GradientBand, at: Int) -> Bool {
-  0 < at < curve.size
-    and curve[at - 1].angle <= curve[at].angle
-    and if has_ends_in_span(curve, start, band.span, at) {
-      is_in_band(curve[at - 1], curve[at], band)
-    }
 }
 
 // rise.min / per_angle <= rise / run <= rise.max / per_angle, in unlimited integers.
@@ -505,13 +587,38 @@ spec fn is_in_band(from: Sample, to: Sample, band: GradientBand) -> Bool {
   run >= 0 and run * band.rise.min <= rise * band.per_angle <= run * band.rise.max
 }
 
-spec fn is_step_fault(reason: Reason, from: Sample, to: Sample, band: GradientBand) -> Bool {
+spec fn is_gradient_fault(reason: Reason, from: Sample, to: Sample, band: GradientBand) -> Bool {
   run = to.angle - from.angle
   rise = to.torque - from.torque
   match reason {
-    :turned_back => run < 0
     :too_low => run >= 0 and rise * band.per_angle < run * band.rise.min
     :too_high => run >= 0 and rise * band.per_angle > run * band.rise.max
     else => false
+  }
+}
+
+// The rest is only for proving that Starts can stand for all of its samples.
+
+// Where a line through the sample, with this rise, meets angle 0. It's scaled by `per_angle`.
+spec fn intercept(sample: Sample, rise: Int, band: GradientBand) -> Int {
+  sample.torque * band.per_angle - sample.angle * rise
+}
+
+spec fn has_tightest(starts: Starts, curve: [Sample], band: GradientBand) -> Bool {
+  starts.first <= starts.end <= curve.size
+    and starts.first <= starts.floor <= max(starts.first, starts.end - 1)
+    and starts.first <= starts.ceiling <= max(starts.first, starts.end - 1)
+    and every i in starts.first..starts.end {
+      intercept(curve[i], band.rise.min, band)
+          <= intercept(curve[starts.floor], band.rise.min, band)
+        and intercept(curve[i], band.rise.max, band)
+          >= intercept(curve[starts.ceiling], band.rise.max, band)
+    }
+}
+
+// Whether the angle never goes back among the samples `first..end`.
+spec fn goes_forward(curve: [Sample], first: Int, end: Int) -> Bool {
+  0 <= first and end <= curve.size and every j in first..end {
+    every i in first..j { curve[i].angle <= curve[j].angle }
   }
 }

@@ -48,7 +48,9 @@ pub fn judge_good_bolt(curve: [Sample], windows: Spec, snug: Size) -> Report {
     and turns_in_span(curve, windows, snug)
     and every at in snug + 1..curve.size { is_smooth_step(curve, windows, snug, at) }
 
-  claim if is_good and jointwindow.is_sound(windows) { succeeds and result.passed() }
+  claim if is_good and windows.gradient.chord is none and jointwindow.is_sound(windows) {
+    succeeds and result.passed()
+  }
 
   // Nor is its spec called out of reach, unless the snug sample overshot the final torque.
   claim if is_good { never (fails SpecError.span_past_angle) }
@@ -113,7 +115,8 @@ spec fn is_turned_within(curve: [Sample], snug: Int, at: Int, limits: Limits) ->
 }
 
 // In a joint that passed, the gradient between any two samples in the span is in the band, however
-// far apart they are. This says nothing of a step into the first of them, or out of the last.
+// far apart they are, unless they're closer than a chord. This says nothing of a step into the
+// first of them, or out of the last.
 pub fn judge_stretch(curve: [Sample], windows: Spec, from: Size, to: Size) -> Report {
   require from < to < curve.size
 
@@ -125,7 +128,8 @@ pub fn judge_stretch(curve: [Sample], windows: Spec, from: Size, to: Size) -> Re
       and start <= from {
     if band.span.min <= curve[from].angle - curve[start].angle <= band.span.max
         and band.span.min <= curve[to].angle - curve[start].angle <= band.span.max {
-      rises_in_band(curve[from], curve[to], band)
+      (band.chord is some(chord) and 0 <= curve[to].angle - curve[from].angle < chord)
+        or rises_in_band(curve[from], curve[to], band)
     }
   }
 
@@ -163,19 +167,31 @@ proof fn steps_add_up(curve: [Sample], band: GradientBand, from: Int, to: Int) {
 }
 
 // Nobody is sent looking for a fault that isn't there. A gradient that's called too low or too high
-// is outside the band, and between two samples in the span.
+// is outside the band, and between two samples in the span: the two that it names, a chord or more
+// apart, or with no chord, the one that it names and the one before.
 pub fn blame_gradient(curve: [Sample], windows: Spec) -> Report {
   claim if succeeds
       and result.gradient is :failed(failure)
       and failure.reason is :too_low | :too_high {
     result.threshold_sample is some(snug)
       and failure.sample is some(at)
-      and is_turned_within(curve, snug, at - 1, windows.gradient.span)
-      and is_turned_within(curve, snug, at, windows.gradient.span)
-      and not rises_in_band(curve[at - 1], curve[at], windows.gradient)
+      and if windows.gradient.chord is some(chord) {
+        failure.measured_from is some(from)
+          and leaves_band(curve, windows, snug, from, at)
+          and curve[from].angle + chord <= curve[at].angle
+      } else {
+        leaves_band(curve, windows, snug, at - 1, at)
+      }
   }
 
   judge(curve, windows)
+}
+
+spec fn leaves_band(curve: [Sample], windows: Spec, snug: Int, from: Int, to: Int) -> Bool {
+  from < to
+    and is_turned_within(curve, snug, from, windows.gradient.span)
+    and is_turned_within(curve, snug, to, windows.gradient.span)
+    and not rises_in_band(curve[from], curve[to], windows.gradient)
 }
 
 // A joint is never judged by another joint's spec, or without one.
