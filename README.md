@@ -142,18 +142,24 @@ For every curve and every spec, over the whole range of an Int:
 - A joint passes exactly when all three windows pass.
 - Angle is counted from the first sample at or above the threshold, and a joint that never reaches
   the threshold fails.
-- Each window passes or fails exactly as described above, with the reason and the sample in the table.
+- Each window passes or fails exactly as described above, with the reason and the samples in the
+  table.
 - In a joint that passed, the final torque and angle are within their limits, and the bolt turned
   between two samples in the span. The gradient between any two samples in the span is in the band,
-  however far apart they are.
+  however far apart they are, unless they're closer than a chord.
+- In a joint that passed with a chord, no step left a gap, and no sample in the span went unjudged:
+  each is one end of a gradient over a chord or more that's in the band.
 - A joint never passes if, after the threshold sample, its bolt turned back from or to a sample in the
   span, or over the whole span.
 - A gradient that's called too low or too high is outside the band, and between two samples in the
-  span.
-- A good bolt passes: one that ends within both limits, never turns back after the threshold, turns
-  between two samples in the span, and keeps to the band there. Its spec has to make sense. Such a
-  bolt's spec is never refused for a span past the final angle, nor for its threshold unless the
-  threshold sample was above the largest final torque.
+  span. With a chord, they're the two that the failure names, and a chord or more apart.
+- With no chord, a good bolt passes: one that ends within both limits, never turns back after the
+  threshold, turns between two samples in the span, and keeps to the band there. Its spec has to make
+  sense. Such a bolt's spec is never refused for a span past the final angle, nor for its threshold
+  unless the threshold sample was above the largest final torque.
+- With a chord, in a spec that makes sense, the gradient passes for a bolt that never turns back after
+  the threshold, leaves no gap, keeps to the band over a chord or more, and turns through the whole
+  span, or up to the largest final angle.
 - `judge` refuses a spec exactly when it makes no sense, and for its first fault in the order of
   `SpecError`.
 - An accepted spec's threshold and span are within reach. A bolt that gets up to the largest final
@@ -176,7 +182,10 @@ answer, or fail with one type that stands for yours.
   plain request or the edit of a page's var (`stet doc 16.3`), so a lookup there can change specs or
   a curve that the page keeps in a var. In a page, find the spec yourself and call `judge`.
 - That you can catch a `SpecError` that your lookup fails with, and tell it from your own failures.
+- That the time grows in step with the samples. test/million-samples.stet checks that a million take
+  under a second, with chords of 1, 100,000 and 250,000 samples.
+- That a noisy head bolt passes with a chord, and the examples of what a chord hides.
 - The printed text of each verdict and each `SpecError`.
-- That the example and the calls above work from outside the package.
+- That the examples and the calls above work from outside the package.
 
 No rule is left to a guard at run time.

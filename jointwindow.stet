@@ -505,7 +505,7 @@ spec fn is_first_reason(
     and are_in_band(curve, start, band, from + 1, at)
 }
 
-spec fn is_in_span(curve: [Sample], start: Int, span: Limits, at: Int) -> Bool {
+internal spec fn is_in_span(curve: [Sample], start: Int, span: Limits, at: Int) -> Bool {
   0 <= start <= at < curve.size and span.min <= curve[at].angle - curve[start].angle <= span.max
 }
 
@@ -560,7 +560,7 @@ spec fn are_in_band(
 }
 
 // Whether the bolt turned forward between two samples in the span, by two chords if it has one.
-spec fn has_gradient(curve: [Sample], start: Int, band: GradientBand) -> Bool {
+internal spec fn has_gradient(curve: [Sample], start: Int, band: GradientBand) -> Bool {
   any j in 0..curve.size {
     any i in 0..j {
       is_in_span(curve, start, band.span, i)
@@ -572,7 +572,12 @@ spec fn has_gradient(curve: [Sample], start: Int, band: GradientBand) -> Bool {
 }
 
 // Whether none of the first `count` samples breaks a rule.
-spec fn keeps_to_band(curve: [Sample], start: Int, band: GradientBand, count: Int) -> Bool {
+internal spec fn keeps_to_band(
+  curve: [Sample],
+  start: Int,
+  band: GradientBand,
+  count: Int,
+) -> Bool {
   every at in 1..min(count, curve.size) {
     not turns_back(curve, start, band.span, at)
       and are_in_band(curve, start, band, 0, at)

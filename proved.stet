@@ -36,6 +36,17 @@ pub fn is_let_through(curve: [Sample], windows: Spec) -> Bool {
     }
   }
 
+  // Nor, with a chord, is one that turned through more than a chord of the span unseen.
+  claim if succeeds and result and windows.gradient.chord is some(chord) {
+    every snug in 0..curve.size {
+      every at in snug + 1..curve.size {
+        if is_first_snug(curve, windows, snug) and curve[at - 1].angle <= curve[at].angle {
+          is_short_step(curve, windows.gradient.span, snug, chord, at)
+        }
+      }
+    }
+  }
+
   judge(curve, windows).passed()
 }
 
@@ -59,6 +70,150 @@ pub fn judge_good_bolt(curve: [Sample], windows: Spec, snug: Size) -> Report {
   }
 
   judge(curve, windows)
+}
+
+// With a chord, a bolt that never turns back, leaves no gap, keeps to the band and turns through
+// the whole span never fails the gradient. Nor does one that stops at the largest final angle
+// instead.
+pub fn judge_noisy_bolt(curve: [Sample], windows: Spec, snug: Size) -> Report {
+  spec span = windows.gradient.span
+  spec chord = windows.gradient.chord else 0
+  spec is_good = windows.gradient.chord is not none
+    and jointwindow.is_sound(windows)
+    and is_first_snug(curve, windows, snug)
+    and curve[curve.size - 1].angle - curve[snug].angle >= min(span.max, windows.final_angle.max)
+    and (every at in snug + 1..curve.size { is_short_step(curve, span, snug, chord, at) })
+    and rises_over_chords(curve, windows, snug, chord)
+
+  claim if is_good { succeeds and result.gradient is :passed }
+
+  prove if is_good {
+    jointwindow.keeps_to_band(curve, snug, windows.gradient, curve.size)
+  }
+
+  prove if is_good { jointwindow.has_gradient(curve, snug, windows.gradient) } by {
+    covers_two_chords(curve, windows.gradient, snug, chord)
+  }
+
+  judge(curve, windows)
+}
+
+// There's a sample in the span's first chord and one in its fourth.
+proof fn covers_two_chords(curve: [Sample], band: GradientBand, snug: Int, chord: Int) {
+  require 0 <= snug < curve.size and band.chord == chord and chord >= 1
+  require 0 <= band.span.min and band.span.min + 4 * chord <= band.span.max
+  require curve[curve.size - 1].angle - curve[snug].angle >= band.span.min + 4 * chord
+  require every at in snug + 1..curve.size { is_short_step(curve, band.span, snug, chord, at) }
+
+  claim jointwindow.has_gradient(curve, snug, band)
+
+  early = first_at_angle(curve, snug, curve[snug].angle + band.span.min)
+  late = first_at_angle(curve, snug, curve[snug].angle + band.span.min + 3 * chord)
+  prove early == snug or is_short_step(curve, band.span, snug, chord, early)
+  prove is_short_step(curve, band.span, snug, chord, late)
+  prove early < late and curve[early].angle + 2 * chord <= curve[late].angle
+  prove jointwindow.is_in_span(curve, snug, band.span, early)
+  prove jointwindow.is_in_span(curve, snug, band.span, late)
+}
+
+// The first sample from `from` on that has got to the angle, or else the curve's size.
+spec fn first_at_angle(curve: [Sample], from: Int, angle: Int) -> Int {
+  require 0 <= from <= curve.size
+  decreases curve.size - from
+
+  claim from <= result <= curve.size and every at in from..result { curve[at].angle < angle }
+  claim result == curve.size or curve[result].angle >= angle
+
+  if from == curve.size or curve[from].angle >= angle { return from }
+  first_at_angle(curve, from + 1, angle)
+}
+
+// It doesn't go back, and it's no longer than a chord once it's cut to the span.
+spec fn is_short_step(curve: [Sample], span: Limits, snug: Int, chord: Int, at: Int) -> Bool {
+  if not (0 <= snug < at < curve.size) { return false }
+  from = curve[at - 1].angle - curve[snug].angle
+  to = curve[at].angle - curve[snug].angle
+  from <= to and min(to, span.max) <= max(from, span.min) + chord
+}
+
+spec fn rises_over_chords(curve: [Sample], windows: Spec, snug: Int, chord: Int) -> Bool {
+  every to in 0..curve.size {
+    every from in 0..to {
+      if is_chord_apart(curve, windows, snug, chord, from, to) {
+        rises_in_band(curve[from], curve[to], windows.gradient)
+      }
+    }
+  }
+}
+
+spec fn is_chord_apart(
+  curve: [Sample],
+  windows: Spec,
+  snug: Int,
+  chord: Int,
+  from: Int,
+  to: Int,
+) -> Bool {
+  from < to
+    and is_turned_within(curve, snug, from, windows.gradient.span)
+    and is_turned_within(curve, snug, to, windows.gradient.span)
+    and curve[to].angle - curve[from].angle >= chord
+}
+
+// In a joint that passes with a chord, no sample in the span goes unjudged: it's one end of a
+// gradient over a chord or more, which is in the band.
+pub fn judge_sample(curve: [Sample], windows: Spec, at: Size) -> Report {
+  claim if succeeds
+      and result.passed()
+      and windows.gradient.chord is some(chord)
+      and result.threshold_sample is some(snug)
+      and is_turned_within(curve, snug, at, windows.gradient.span) {
+    ends_good_gradient(curve, windows, snug, chord, at)
+  }
+
+  report = judge(curve, windows)
+  proof is_far_from_an_end(
+    curve,
+    windows,
+    report.threshold_sample else 0,
+    windows.gradient.chord else 0,
+    at,
+  )
+  report
+}
+
+spec fn ends_good_gradient(curve: [Sample], windows: Spec, snug: Int, chord: Int, at: Int) -> Bool {
+  any other in 0..curve.size {
+    (is_chord_apart(curve, windows, snug, chord, other, at)
+        and rises_in_band(curve[other], curve[at], windows.gradient))
+      or (is_chord_apart(curve, windows, snug, chord, at, other)
+        and rises_in_band(curve[at], curve[other], windows.gradient))
+  }
+}
+
+// Any sample in the span is a chord or more from one of the two that are two chords apart.
+proof fn is_far_from_an_end(curve: [Sample], windows: Spec, snug: Int, chord: Int, at: Int) {
+  spec is_passed = windows.gradient.chord == chord
+    and chord >= 1
+    and is_turned_within(curve, snug, at, windows.gradient.span)
+    and jointwindow.keeps_to_band(curve, snug, windows.gradient, curve.size)
+    and jointwindow.has_gradient(curve, snug, windows.gradient)
+
+  claim if is_passed { ends_good_gradient(curve, windows, snug, chord, at) }
+
+  if not is_passed { return }
+  prove every to in 0..curve.size {
+    every from in 0..to {
+      if is_chord_apart(curve, windows, snug, 2 * chord, from, to) {
+        ends_good_gradient(curve, windows, snug, chord, at)
+      }
+    }
+  } by {
+    stays_between(curve, min(from, at), max(from, at))
+    stays_between(curve, min(to, at), max(to, at))
+    prove is_chord_apart(curve, windows, snug, chord, from, at)
+      or is_chord_apart(curve, windows, snug, chord, at, to)
+  }
 }
 
 // A bolt isn't blamed for missing what its spec puts out of reach.
