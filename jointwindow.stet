@@ -270,6 +270,10 @@ fn judge_gradient(curve: [Sample], start: Size, band: GradientBand) -> Verdict {
       // The step started in the span too, or an earlier one would have turned back.
       if gradient_fault(from, to, band) is some(reason) { return failed_at(at, reason) }
     }
+
+    // This sample broke none of the three rules.
+    prove not turns_back(curve, start, band.span, at) and not is_gap(curve, start, band, at)
+    prove are_in_band(curve, start, band, 0, at)
   }
 
   // Over two chords, each sample is a chord or more from the first or the last, and so was judged.
@@ -301,6 +305,7 @@ fn Starts.advance(edit self, curve: [Sample], at: Size, chord: Int, band: Gradie
   claim every i in @first..at { (i < @end) == (curve[i].angle + chord <= curve[at].angle) }
 
   while turn(curve[@end], curve[at]) >= chord {
+    // The floor and the ceiling stay the tightest of the samples that have been taken in.
     invariant @first == old @first and @end <= at and has_tightest(self, curve, band)
     invariant if @end > @first { curve[@end - 1].angle + chord <= curve[at].angle }
     decreases at - @end
@@ -335,8 +340,6 @@ fn Starts.find_fault(self, curve: [Sample], at: Size, band: GradientBand) -> Fai
 
   // There's a fault, which ends the judging, so this search runs once for a curve.
   for from in reverse @first..@end {
-    invariant every i in from..@end { is_in_band(curve[i], curve[at], band) }
-
     if gradient_fault(curve[from], curve[at], band) is some(reason) {
       return Failure { reason, sample: at, measured_from: from }
     }

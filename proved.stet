@@ -209,6 +209,7 @@ proof fn is_far_from_an_end(curve: [Sample], windows: Spec, snug: Int, chord: In
       }
     }
   } by {
+    // The angle never goes back between this sample and either end.
     stays_between(curve, min(from, at), max(from, at))
     stays_between(curve, min(to, at), max(to, at))
     prove is_chord_apart(curve, windows, snug, chord, from, at)
