@@ -27,21 +27,12 @@ None.
 - Final torque and angle are read at the last sample. A peak isn't held to the final limits.
 - With no chord, two samples in the span at different angles are enough. With one, the span needs two
   samples that are at least two chords apart.
-- With a chord, the gradient is taken between every two samples in the span that are a chord or more
-  apart, and no others. A failure names the later one, and is measured from the latest start that's
-  outside the band. No other failure has a start.
-- With a chord, a step after the threshold sample is a gap if it turns forward through more than a
-  chord of the span, whether or not its samples are in the span.
-- The gradient fails at the first sample that breaks any rule. At one sample, turning back comes
-  first, then a gradient outside the band, then a gap.
-- The time that a curve takes grows in step with its samples, whatever the chord.
 - The lookup may read files, ports and a page's vars. A web page should call `judge` instead.
 - A spec is refused if a `min` is above its `max`, if `per_angle` is below 1, or if the span starts
   below 0 or doesn't end after it starts. After those, it's refused if the span starts at or past the
   final angle's `max`, and then if the threshold is above the final torque's `max`. Last, it's
   refused if its chord is below 1, and then if four chords are longer than the span up to the final
   angle's `max`. The first fault is reported, in the order of `SpecError`.
-- A band that can't lead to the final torque is accepted.
 - A sample that only repeats the one before it doesn't fail the gradient.
 - The torque window is still judged when the threshold is never reached.
 - A dip below the threshold doesn't start the count of angle again.
