@@ -1,7 +1,14 @@
 # Notes
 
 ## Open questions about the spec
-None.
+1. **Should rules 8, 9 and 10 stop at shut-off?** They don't. With a release, a joint is to be judged
+   as if its curve had been cut after shut-off, but these rules cover the whole curve, and the
+   release's ticket doesn't name them. So where the cut would break one, the gradient is judged on
+   the whole curve. It matters when the tool lets go in the span: a good bolt that springs back there
+   still fails, and with a chord, so does one whose torque falls away there. With a span of 400 to 900
+   and a release of 30, README.md's head bolt fails (0, 1000) (400, 3400) (600, 4600) (595, 0) as
+   "turned back". The alternative is always to cut, which passes that bolt, and also one that's backed
+   off in the span by up to the release.
 
 ## Rules that must always hold
 1. A joint passes only when every window passes.
@@ -18,21 +25,32 @@ None.
    gradient that was taken and is in the band.
 10. With a chord, a bolt that never turns back, leaves no gap, keeps to the band and turns through
     the whole span never fails the gradient.
+11. A release changes nothing for a spec that doesn't state one.
+12. Final torque and final angle are read at the same sample, and no later sample has more torque.
 
 ## Other rules
 - The span is a stretch of counted angle, with both ends included.
 - Springing back into the span fails. With no chord, so does torque that changes at a standing angle
   in it.
 - The span may end past the final angle, and a curve may end inside the span.
-- Final torque and angle are read at the last sample. A peak isn't held to the final limits.
+- Final torque and angle are read at shut-off. A peak before the tail isn't held to the final limits.
+- With a release, the tail is the longest run of samples at the curve's end that are each no more than
+  the release behind the largest angle from the threshold sample on. Shut-off is the sample in it with
+  the most torque, or the last of them in a tie.
+- Shut-off is the last sample if there's no release, the tail is empty, or the threshold is never
+  reached. Every report gives it, and an empty curve has none.
+- A joint is judged as if its curve had been cut just after shut-off, unless that would break rule 8,
+  9 or 10.
+- The time that a curve takes grows in step with its samples, whatever the release.
 - With no chord, two samples in the span at different angles are enough. With one, the span needs two
   samples that are at least two chords apart.
 - The lookup may read files, ports and a page's vars. A web page should call `judge` instead.
 - A spec is refused if a `min` is above its `max`, if `per_angle` is below 1, or if the span starts
   below 0 or doesn't end after it starts. After those, it's refused if the span starts at or past the
-  final angle's `max`, and then if the threshold is above the final torque's `max`. Last, it's
+  final angle's `max`, and then if the threshold is above the final torque's `max`. Next, it's
   refused if its chord is below 1, and then if four chords are longer than the span up to the final
-  angle's `max`. The first fault is reported, in the order of `SpecError`.
+  angle's `max`. Last, it's refused if its release is below 0. The first fault is reported, in the
+  order of `SpecError`.
 - A sample that only repeats the one before it doesn't fail the gradient.
 - The torque window is still judged when the threshold is never reached.
 - A dip below the threshold doesn't start the count of angle again.
