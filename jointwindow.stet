@@ -61,6 +61,8 @@ pub data Spec {
   // Counted from the first sample at or above the threshold torque.
   final_angle: Limits,
   gradient: GradientBand,
+  // How far the angle may move as the tool lets go. With none, the curve has to end at shut-off.
+  release: Int? = none,
 }
 
 pub data Report {
@@ -91,6 +93,7 @@ pub type SpecError =
   | threshold_above_torque
   | chord_too_short
   | chord_too_long
+  | negative_release
 
 SpecError is Shown {
   fn text(self) -> Text {
@@ -105,6 +108,7 @@ SpecError is Shown {
       :threshold_above_torque => "the threshold torque is above the largest final torque"
       :chord_too_short => "the gradient's chord has to be at least 1"
       :chord_too_long => "the gradient's chord is too long for its span"
+      :negative_release => "the release has to be at least 0"
     }
   }
 }
@@ -146,6 +150,8 @@ pub fn Spec.check(self) fails SpecError {
     reach = min(@gradient.span.max, @final_angle.max) - @gradient.span.min
     if 4 * i128(chord) > reach { fail :chord_too_long }
   }
+
+  if @release is some(release) and release < 0 { fail :negative_release }
 }
 
 // Judges the curve by windows that the caller already has.
@@ -379,6 +385,7 @@ internal spec fn is_sound(windows: Spec) -> Bool {
     and every limits in [windows.final_torque, windows.final_angle, band.rise] {
       limits.min <= limits.max
     }
+    and (if windows.release is some(release) { release >= 0 })
     and if band.chord is some(chord) { chord > 0 and has_room_for(windows, 4 * chord) }
 }
 
@@ -408,6 +415,7 @@ spec fn has_fault(windows: Spec, problem: SpecError) -> Bool {
     :threshold_above_torque => not (windows.threshold_torque <= windows.final_torque.max)
     :chord_too_short => band.chord is some(chord) and not (chord > 0)
     :chord_too_long => band.chord is some(chord) and not has_room_for(windows, 4 * chord)
+    :negative_release => windows.release is some(release) and not (release >= 0)
   }
 }
 

@@ -303,6 +303,7 @@ test "a spec with several faults is refused for the first, until each is mended 
     threshold_torque: 5001,
     final_angle: crossed,
     gradient: GradientBand { span: crossed, rise: crossed, per_angle: 0, chord: 0 },
+    release: -1,
   }
 
   expect refusal(windows) == :torque_limits
@@ -323,6 +324,8 @@ test "a spec with several faults is refused for the first, until each is mended 
   windows.gradient.chord = 6
   expect refusal(windows) == :chord_too_long
   windows.gradient.chord = 5
+  expect refusal(windows) == :negative_release
+  windows.release = 0
   expect refusal(windows) is none
 }
 
@@ -373,6 +376,7 @@ test "every spec error prints what's wrong" {
     :threshold_above_torque => "the threshold torque is above the largest final torque"
     :chord_too_short => "the gradient's chord has to be at least 1"
     :chord_too_long => "the gradient's chord is too long for its span"
+    :negative_release => "the release has to be at least 0"
   }
 }
 

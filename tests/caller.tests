@@ -327,3 +327,11 @@ test "a chord hides just the faults that the README says" {
   expect is_hidden(angle => 6 * (angle - (angle - 250).clamp(0, 16 + more))) == hides
   expect is_hidden(angle => 8 * angle - if angle >= 250 { 200 + more } else { 0 }) == hides
 }
+
+fn with_release(release: Int, windows: Spec = head_bolt) -> Spec { Spec { ..windows, release } }
+
+test "a release below 0 is refused, after the older faults" {
+  expect spec_answer(with_release(each(0, 30, Int.max_value()))) == "accepted"
+  expect spec_answer(with_release(each(-1, Int.min_value()))) == "the release has to be at least 0"
+  expect spec_answer(with_release(-1, with_chord(0))) == "the gradient's chord has to be at least 1"
+}
