@@ -71,6 +71,8 @@ pub data Report {
   gradient: Verdict,
   // The sample that angle is counted from, or none if the torque never reached the threshold.
   threshold_sample: Size?,
+  // The sample that the final torque and angle are read at, or none if the curve is empty.
+  shut_off_sample: Size?,
 }
 
 // Whether the whole joint passed.
@@ -163,21 +165,59 @@ pub fn judge(curve: [Sample], windows: Spec) -> Report fails SpecError {
   windows.check()
   if curve.is_empty() {
     empty: Verdict = :failed(Failure { reason: :empty_curve, sample: none })
-    return Report { torque: empty, angle: empty, gradient: empty, threshold_sample: none }
+    return Report {
+      torque: empty,
+      angle: empty,
+      gradient: empty,
+      threshold_sample: none,
+      shut_off_sample: none,
+    }
   }
 
-  torque = judge_torque(curve, windows.final_torque)
   start = curve.find_where(sample => sample.torque >= windows.threshold_torque) else {
     unreached = failed_at(curve.size - 1, :threshold_not_reached)
-    return Report { torque, angle: unreached, gradient: unreached, threshold_sample: none }
+    return Report {
+      torque: judge_torque(curve, windows.final_torque),
+      angle: unreached,
+      gradient: unreached,
+      threshold_sample: none,
+      shut_off_sample: curve.size - 1,
+    }
   }
 
+  shut_off = find_shut_off(curve, start, windows)
+  cut = curve[..shut_off + 1]
   Report {
-    torque,
-    angle: judge_angle(curve, start, windows.final_angle),
+    torque: judge_torque(cut, windows.final_torque),
+    angle: judge_angle(cut, start, windows.final_angle),
     gradient: judge_gradient(curve, start, windows.gradient),
     threshold_sample: start,
+    shut_off_sample: shut_off,
   }
+}
+
+// Finds the last sample with the most torque in the tail, which is the run at the curve's end
+// that's within the release of the largest angle. With no tail, it's the last sample.
+fn find_shut_off(curve: [Sample], start: Size, windows: Spec) -> Size {
+  require start < curve.size
+
+  claim start <= result < curve.size
+
+  var shut_off = curve.size - 1
+  release = windows.release else return shut_off
+
+  var furthest = start
+  for at in start..curve.size {
+    if curve[at].angle > curve[furthest].angle { furthest = at }
+  }
+
+  // The tail may begin before the threshold sample, but those samples have less torque than it has.
+  for at in reverse start..curve.size {
+    if turn(curve[at], curve[furthest]) > release { break }
+    if curve[at].torque > curve[shut_off].torque { shut_off = at }
+  }
+
+  shut_off
 }
 
 fn failed_at(sample: Size, reason: Reason) -> Verdict { :failed(Failure { reason, sample }) }

@@ -39,6 +39,7 @@ test "a caller can judge by a spec that it has, and read each part of the report
     angle: Verdict.passed,
     gradient: Verdict.failed(Failure { reason: Reason.too_low, sample: 2 }),
     threshold_sample: 0,
+    shut_off_sample: 3,
   }
 }
 
@@ -334,4 +335,80 @@ test "a release below 0 is refused, after the older faults" {
   expect spec_answer(with_release(each(0, 30, Int.max_value()))) == "accepted"
   expect spec_answer(with_release(each(-1, Int.min_value()))) == "the release has to be at least 0"
   expect spec_answer(with_release(-1, with_chord(0))) == "the gradient's chord has to be at least 1"
+}
+
+const tightening: List<(Int, Int)> = [(0, 1000), (100, 1600), (400, 3400), (600, 4600)]
+
+// The head bolt's report on the tightening and then these points.
+fn let_go(points: List<(Int, Int)>, release: Int? = 30) -> Report {
+  judge_points(tightening + points, Spec { ..head_bolt, release })
+}
+
+test "a curve with the tool's release on it passes, but only if the spec has a release" {
+  report = let_go([(598, 2300), (595, 0)])
+  expect report.passed() and report.shut_off_sample == 3
+
+  plain = let_go([(598, 2300), (595, 0)], none)
+  expect plain.shut_off_sample == 5 and "{plain.torque}" == "fail at sample 4: too low"
+}
+
+test "the angle may spring back or coast on by the release, and no further" {
+  within = let_go([each((570, 0), (630, 100))])
+  expect within.passed() and within.shut_off_sample == 3
+
+  beyond = let_go([each((569, 0), (631, 100))])
+  expect beyond.shut_off_sample == 4 and "{beyond.torque}" == "fail at sample 4: too low"
+}
+
+test "too much torque at shut-off fails, though the curve ends within the limits" {
+  points: List<(Int, Int)> = [(690, 5100), (695, 5140), (693, 4500)]
+  report = let_go(points)
+  expect report.shut_off_sample == 5 and "{report.torque}" == "fail at sample 4: too high"
+  expect let_go(points, none).passed()
+}
+
+test "the final angle is read at shut-off, wherever it springs back to" {
+  begun = [(0, 1000), (100, 1600), (400, 3400)]
+  report = judge_points(begun + [(701, 4600), (690, 0)], with_release(30))
+  expect report.torque == :passed and "{report.angle}" == "fail at sample 3: too high"
+  expect judge_points(begun + [(500, 4000), (490, 0)], with_release(30)).passed()
+}
+
+test "of two samples with the most torque, the later is shut-off" {
+  report = let_go([(605, 4600), (603, 0)])
+  expect report.passed() and report.shut_off_sample == 4
+}
+
+test "a release of 0 lets the torque fall away at a standing angle" {
+  report = let_go([(600, 0)], 0)
+  expect report.passed() and report.shut_off_sample == 3
+}
+
+test "an angle from before the threshold doesn't move the tail" {
+  rising = [(0, 1000), (150, 1900), (225, 2350), (300, 2800), (375, 3250), (600, 4600)]
+  report = judge_points([(900, 0)] + rising + [(595, 0)], with_release(30, with_chord(75)))
+  expect report.passed() and report.shut_off_sample == 6
+}
+
+test "the tail ends at a sample that's too far behind, whatever came before it" {
+  report = let_go([(569, 0), (590, 3000), (588, 0)])
+  expect report.shut_off_sample == 5 and "{report.torque}" == "fail at sample 4: too low"
+}
+
+test "shut-off is the last sample if the threshold is never reached" {
+  report = judge_points([(0, 200), (100, 900), (99, 0)], with_release(30))
+  expect report.shut_off_sample == 2
+  expect "{each(report.angle, report.gradient)}" == "fail at sample 2: threshold torque not reached"
+}
+
+test "an empty curve has no shut-off sample" {
+  report = judge_points([], with_release(30))
+  expect report == judge_points([]) and report.shut_off_sample is none
+}
+
+test "the tail is exact at the ends of an Int" {
+  top = Int.max_value()
+  windows = with_release(top)
+  expect judge_points([(top, 4600), (0, 0)], windows).shut_off_sample == 0
+  expect judge_points([(top, 4600), (each(-1, Int.min_value()), 0)], windows).shut_off_sample == 1
 }
