@@ -187,13 +187,25 @@ pub fn judge(curve: [Sample], windows: Spec) -> Report fails SpecError {
 
   shut_off = find_shut_off(curve, start, windows)
   cut = curve[..shut_off + 1]
-  Report {
+  band = windows.gradient
+  var report = Report {
     torque: judge_torque(cut, windows.final_torque),
     angle: judge_angle(cut, start, windows.final_angle),
-    gradient: judge_gradient(curve, start, windows.gradient),
+    gradient: judge_gradient(cut, start, band),
     threshold_sample: start,
     shut_off_sample: shut_off,
   }
+
+  if cut.size == curve.size { return report }
+
+  // Rules 8 to 10 in NOTES.md are about the whole curve, and the cut mustn't break them.
+  if report.passed() and cut_hides_span(curve, start, shut_off, band) {
+    report.gradient = judge_gradient(curve, start, band)
+  } else if report.gradient is not :passed and is_good_through_span(curve, start, band) {
+    report.gradient = :passed
+  }
+
+  report
 }
 
 // Finds the last sample with the most torque in the tail, which is the run at the curve's end
@@ -218,6 +230,40 @@ fn find_shut_off(curve: [Sample], start: Size, windows: Spec) -> Size {
   }
 
   shut_off
+}
+
+// Whether the bolt turns back through any of the span after shut-off, or with a chord, has a sample
+// in it that would go unjudged.
+fn cut_hides_span(curve: [Sample], start: Size, shut_off: Size, band: GradientBand) -> Bool {
+  require start <= shut_off < curve.size
+
+  origin = curve[start]
+  for at in shut_off + 1..curve.size {
+    from = curve[at - 1]
+    to = curve[at]
+    if to.angle < from.angle and overlap(band.span, origin, to, from) >= 0 { return true }
+    if band.chord is not none and band.span.has(turn(origin, to)) { return true }
+  }
+
+  false
+}
+
+// Whether the band has a chord, and the bolt turns through the whole span, never turns back and
+// passes the gradient.
+fn is_good_through_span(curve: [Sample], start: Size, band: GradientBand) -> Bool {
+  require start < curve.size
+  require band.span.min <= band.span.max and band.rise.min <= band.rise.max
+  require if band.chord is some(chord) { chord >= 1 }
+
+  if band.chord is none or turn(curve[start], curve[curve.size - 1]) < band.span.max {
+    return false
+  }
+
+  for at in start + 1..curve.size {
+    if curve[at].angle < curve[at - 1].angle { return false }
+  }
+
+  judge_gradient(curve, start, band) is :passed
 }
 
 fn failed_at(sample: Size, reason: Reason) -> Verdict { :failed(Failure { reason, sample }) }

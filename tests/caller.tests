@@ -412,3 +412,50 @@ test "the tail is exact at the ends of an Int" {
   expect judge_points([(top, 4600), (0, 0)], windows).shut_off_sample == 0
   expect judge_points([(top, 4600), (each(-1, Int.min_value()), 0)], windows).shut_off_sample == 1
 }
+
+test "a bolt that stops short in the span isn't blamed for the gradient of its release" {
+  stalled = [(0, 1000), (100, 1600), (150, 1900), (200, 2200), (202, 900), (195, 0)]
+  report = judge_points(stalled, with_release(30, each(head_bolt, with_chord(50))))
+  expect report.gradient == :passed and "{report.torque}" == "fail at sample 3: too low"
+}
+
+test "the samples after shut-off don't count toward a gradient in the span" {
+  report = judge_points([(0, 1000), (100, 1600), (110, 1500)], with_release(30))
+  expect "{report.gradient}" == "fail at sample 1: no gradient in the span"
+}
+
+const long_span = with_release(30, with_span(400, 900))
+
+test "with no chord, the tool may let go in the span if the angle doesn't go back" {
+  expect judge_points(tightening + [(600, 2300), (605, 0)], long_span).passed()
+}
+
+test "a release doesn't let a bolt pass that turned back from, to or over the span" {
+  expect "{judge_points(tightening + [(595, 0)], long_span).gradient}"
+    == "fail at sample 4: turned back"
+
+  expect let_go([(401, 0)], 600).passed()
+  report = let_go([each((400, 0), (50, 0))], 600)
+  expect report.shut_off_sample == 3 and "{report.gradient}" == "fail at sample 4: turned back"
+}
+
+test "with a chord, a release doesn't let a bolt pass with a sample in the span unjudged" {
+  begun = [(0, 1000), (450, 3700), (500, 4000), (550, 4300), (600, 4600)]
+  windows = with_chord(50, long_span)
+  expect judge_points(begun + [(601, 4590)], windows).passed()
+  expect "{judge_points(begun + [(601, 0)], windows).gradient}"
+    == "fail at sample 5: too low, measured from sample 3"
+}
+
+test "with a chord, an early shut-off doesn't fail a gradient that's good through the whole span" {
+  spiked = steady_with(0, [(50, 4700)])
+  windows = with_release(600, with_chord(50))
+  report = judge_points(spiked, windows)
+  expect report.shut_off_sample == 1 and report.gradient == :passed and not report.passed()
+
+  // No rule speaks for one that stops short, turns back or has no chord.
+  too_little = "fail at sample 1: no gradient in the span"
+  expect "{judge_points(spiked[..8], windows).gradient}" == too_little
+  expect "{judge_points(spiked + [(595, 0)], windows).gradient}" == too_little
+  expect "{judge_points(spiked, with_release(600)).gradient}" == too_little
+}
