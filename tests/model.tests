@@ -1,5 +1,5 @@
-// The gradient window against a slow model, which compares every pair as README.md says to.
-import jointwindow { Failure, GradientBand, Limits, Reason, Sample, Spec, Verdict }
+// The gradient window and the release against slow models, which do just as README.md says.
+import jointwindow { Failure, GradientBand, Limits, Reason, Report, Sample, Spec, Verdict }
 import random
 
 fn failure(reason: Reason, sample: Size, measured_from: Size? = none) -> Verdict {
@@ -89,4 +89,100 @@ test "the random curves end in every way that a gradient with a chord can" {
 
   expect seen
     == Set<Text>.of(["passed", "too_low", "too_high", "turned_back", "gap", "no_gradient"])
+}
+
+fn model_shut_off(curve: [Sample], windows: Spec) -> Int {
+  last = curve.size - 1
+  release = windows.release else return last
+  start = curve.find_where(sample => sample.torque >= windows.threshold_torque) else return last
+  tail = List.filled_by(curve.size, i => i).filter(i => {
+    curve[i..].all(sample => curve[start..].all(other => other.angle - sample.angle <= release))
+  })
+
+  tail.max_by(i => (curve[i].torque, i)) else last
+}
+
+// What a station gets if it cuts the curve by hand.
+fn cut_by_hand(curve: [Sample], windows: Spec) -> Report {
+  jointwindow.judge(curve[..model_shut_off(curve, windows) + 1], Spec { ..windows, release: none })
+}
+
+// The rule in NOTES.md that cutting by hand would break, if any.
+fn broken_rule(curve: [Sample], windows: Spec) -> Int? {
+  cut = cut_by_hand(curve, windows)
+  start = try cut.threshold_sample
+  band = windows.gradient
+  counted = curve[start..].map(sample => {
+    Sample { ..sample, angle: sample.angle - curve[start].angle }
+  })
+
+  steps = List.filled_by(counted.size - 1, i => (counted[i].angle, counted[i + 1].angle))
+  back = steps.filter(((from, to)) => to < from)
+  if cut.passed() and back.any(((from, to)) => from >= band.span.min and to <= band.span.max) {
+    return 8
+  }
+
+  if band.chord is none { return none }
+  dropped = counted[model_shut_off(curve, windows) + 1 - start..]
+  if cut.passed() and dropped.any(sample => band.span.min <= sample.angle <= band.span.max) {
+    return 9
+  }
+
+  is_good = back.is_empty()
+    and counted.any(sample => sample.angle >= band.span.max)
+    and model(counted, band) is :passed
+
+  if is_good and cut.gradient is not :passed { 10 } else { none }
+}
+
+// A run-down, a tightening that may have a spike in it or be missing, and the tool letting go.
+fn random_recording(edit rng: random.Rng) -> List<Sample> {
+  var curve = List<Sample>()
+  for _ in 0..1 + rng.below(2) { curve.push(Sample { torque: -1, angle: rng.below(41) - 10 }) }
+  if rng.below(20) == 0 { return curve }
+
+  curve.append(random_curve(edit rng))
+  if rng.below(4) == 0 { curve[rng.below(min(curve.size, 4))].torque += 50 }
+  for _ in 0..rng.below(4) {
+    last = curve[curve.size - 1]
+    curve.push(Sample { torque: last.torque - rng.below(4), angle: last.angle + rng.below(5) - 2 })
+  }
+
+  curve
+}
+
+fn random_released_spec(edit rng: random.Rng) -> Spec {
+  windows = random_spec(edit rng)
+  Spec { ..windows, release: if rng.below(2) == 0 { rng.below(4) } else { rng.below(40) } }
+}
+
+test "a release gives what cutting by hand does, unless that breaks a rule" (seed: Int) {
+  var rng = random.new(seed)
+  for _ in 0..100 {
+    curve = random_recording(edit rng)
+    windows = random_released_spec(edit rng)
+    var expected = cut_by_hand(curve, windows)
+    if broken_rule(curve, windows) is not none {
+      expected.gradient = jointwindow.judge(curve, Spec { ..windows, release: none }).gradient
+    }
+
+    expect jointwindow.judge(curve, windows) == expected
+  }
+}
+
+test "the random recordings pass and fail by a cut, and meet each rule that outranks it" {
+  var rng = random.new(1), seen = Set<Text>()
+  for _ in 0..5000 {
+    curve = random_recording(edit rng)
+    windows = random_released_spec(edit rng)
+    if model_shut_off(curve, windows) == curve.size - 1 {
+      seen.add("uncut")
+    } else if broken_rule(curve, windows) is some(rule) {
+      seen.add("rule {rule}")
+    } else {
+      seen.add(if cut_by_hand(curve, windows).passed() { "passed" } else { "failed" })
+    }
+  }
+
+  expect seen == Set<Text>.of(["uncut", "passed", "failed", "rule 8", "rule 9", "rule 10"])
 }
