@@ -1,26 +1,29 @@
-// A million samples in the span are judged in under a second, however many there are to a chord.
+// A million samples in the span are judged in under a second, however many there are to a chord or
+// in the tail.
 import jointwindow { GradientBand, Limits, Sample, Spec }
 
 const size = 1_000_000
 
-data WrongVerdict { chord: Int, verdict: Text }
-data TooSlow { chord: Int, took: Duration }
+data WrongVerdict { title: Text, verdict: Text }
+data TooSlow { title: Text, took: Duration }
 
-fn time_verdict(curve: [Sample], chord: Int, expected: Str) {
+fn time_verdict(curve: [Sample], chord: Int, expected: Str, release: Int? = none) {
   span = Limits { min: 0, max: size }
   windows = Spec {
     final_torque: Limits { min: 0, max: 10 * size },
     threshold_torque: 0,
     final_angle: span,
     gradient: GradientBand { span, rise: Limits { min: 4, max: 8 }, per_angle: 1, chord },
+    release,
   }
 
+  title = "chord {chord}" + if release is some(angle) { ", release {angle}" } else { "" }
   began = Clock.monotonic()
   verdict = "{jointwindow.judge(curve, windows).gradient}"
   took = Clock.monotonic() - began
-  Console.print("chord {chord}: {verdict}, in {took}")
-  if verdict != expected { fail WrongVerdict { chord, verdict } }
-  if took >= 1s { fail TooSlow { chord, took } }
+  Console.print("{title}: {verdict}, in {took}")
+  if verdict != expected { fail WrongVerdict { title, verdict } }
+  if took >= 1s { fail TooSlow { title, took } }
 }
 
 fn main() {
@@ -35,5 +38,9 @@ fn main() {
     dropped[last].torque -= 1
     blame = "fail at sample {last}: too low, measured from sample {last - chord}"
     time_verdict(dropped, chord, blame)
+
+    // The tool lets go in the span, so the gradient is judged again on the whole curve.
+    dropped[last].torque = 0
+    for release in [1, size] { time_verdict(dropped, chord, blame, release) }
   }
 }
