@@ -212,19 +212,28 @@ pub fn judge(curve: [Sample], windows: Spec) -> Report fails SpecError {
 // that's within the release of the largest angle. With no tail, it's the last sample.
 fn find_shut_off(curve: [Sample], start: Size, windows: Spec) -> Size {
   require start < curve.size
+  proved require every i in 0..start { curve[i].torque < curve[start].torque }
 
-  claim start <= result < curve.size
+  claim start <= result < curve.size and is_shut_off(curve, start, windows, result)
 
   var shut_off = curve.size - 1
   release = windows.release else return shut_off
 
   var furthest = start
   for at in start..curve.size {
+    invariant start <= furthest < curve.size
+    invariant every i in start..at { curve[i].angle <= curve[furthest].angle }
+
     if curve[at].angle > curve[furthest].angle { furthest = at }
   }
 
   // The tail may begin before the threshold sample, but those samples have less torque than it has.
   for at in reverse start..curve.size {
+    invariant min(at, curve.size - 1) <= shut_off < curve.size
+    invariant every i in at..curve.size {
+      curve[furthest].angle - curve[i].angle <= release and outranks(curve, shut_off, i)
+    }
+
     if turn(curve[at], curve[furthest]) > release { break }
     if curve[at].torque > curve[shut_off].torque { shut_off = at }
   }
@@ -235,7 +244,9 @@ fn find_shut_off(curve: [Sample], start: Size, windows: Spec) -> Size {
 // Whether the bolt turns back through any of the span after shut-off, or with a chord, has a sample
 // in it that would go unjudged.
 fn cut_hides_span(curve: [Sample], start: Size, shut_off: Size, band: GradientBand) -> Bool {
-  require start <= shut_off < curve.size
+  require start <= shut_off < curve.size and band.span.min <= band.span.max
+
+  claim result == any at in shut_off + 1..curve.size { must_be_judged(curve, start, band, at) }
 
   origin = curve[start]
   for at in shut_off + 1..curve.size {
@@ -254,6 +265,8 @@ fn is_good_through_span(curve: [Sample], start: Size, band: GradientBand) -> Boo
   require start < curve.size
   require band.span.min <= band.span.max and band.rise.min <= band.rise.max
   require if band.chord is some(chord) { chord >= 1 }
+
+  claim result == must_pass_gradient(curve, start, band)
 
   if band.chord is none or turn(curve[start], curve[curve.size - 1]) < band.span.max {
     return false
@@ -508,21 +521,90 @@ spec fn has_fault(windows: Spec, problem: SpecError) -> Bool {
 internal spec fn is_report_of(report: Report, curve: [Sample], windows: Spec) -> Bool {
   if curve.size == 0 {
     return report.threshold_sample is none
+      and report.shut_off_sample is none
       and is_failure(report.torque, :empty_curve, none)
       and is_failure(report.angle, :empty_curve, none)
       and is_failure(report.gradient, :empty_curve, none)
   }
 
-  is_final_verdict(report.torque, curve.map(sample => sample.torque), 0, windows.final_torque)
+  shut_off = report.shut_off_sample else return false
+  if shut_off >= curve.size { return false }
+  cut = curve[..shut_off + 1]
+  is_final_verdict(report.torque, cut.map(sample => sample.torque), 0, windows.final_torque)
     and if report.threshold_sample is some(start) {
       is_threshold_sample(curve, start, windows.threshold_torque)
-        and is_final_verdict(report.angle, counted_angles(curve, start), start, windows.final_angle)
-        and is_gradient_verdict(report.gradient, curve, start, windows.gradient)
+        and is_shut_off(curve, start, windows, shut_off)
+        and is_final_verdict(report.angle, counted_angles(cut, start), start, windows.final_angle)
+        and if is_cut_overruled(report, curve, cut, start, windows.gradient) {
+          is_gradient_verdict(report.gradient, curve, start, windows.gradient)
+        } else {
+          is_gradient_verdict(report.gradient, cut, start, windows.gradient)
+        }
     } else {
       (every sample in curve { sample.torque < windows.threshold_torque })
+        and shut_off == curve.size - 1
         and is_failure(report.angle, :threshold_not_reached, curve.size - 1)
         and is_failure(report.gradient, :threshold_not_reached, curve.size - 1)
     }
+}
+
+spec fn is_shut_off(curve: [Sample], start: Int, windows: Spec, at: Int) -> Bool {
+  last = curve.size - 1
+  release = windows.release else return at == last
+  if not is_in_tail(curve, start, release, last) { return at == last }
+  is_in_tail(curve, start, release, at) and every i in 0..curve.size {
+    if is_in_tail(curve, start, release, i) { outranks(curve, at, i) }
+  }
+}
+
+// Whether no sample from `at` on is more than the release behind one from `start` on.
+spec fn is_in_tail(curve: [Sample], start: Int, release: Int, at: Int) -> Bool {
+  0 <= start and 0 <= at < curve.size and every i in at..curve.size {
+    every j in start..curve.size { curve[j].angle <= curve[i].angle + release }
+  }
+}
+
+// Whether sample `at` has more torque than the other, or as much and isn't earlier.
+spec fn outranks(curve: [Sample], at: Int, other: Int) -> Bool {
+  0 <= at < curve.size
+    and 0 <= other < curve.size
+    and (curve[at].torque > curve[other].torque
+      or (curve[at].torque == curve[other].torque and at >= other))
+}
+
+// Whether judging the gradient on the cut curve could break one of rules 8 to 10 in NOTES.md.
+spec fn is_cut_overruled(
+  report: Report,
+  curve: [Sample],
+  cut: [Sample],
+  start: Int,
+  band: GradientBand,
+) -> Bool {
+  must_pass_gradient(curve, start, band)
+    or (report.torque is :passed
+      and report.angle is :passed
+      and keeps_to_band(cut, start, band, cut.size)
+      and has_gradient(cut, start, band)
+      and any at in cut.size..curve.size { must_be_judged(curve, start, band, at) })
+}
+
+// Whether rule 8 is about the step that ends at sample `at`, or rule 9 is about the sample.
+spec fn must_be_judged(curve: [Sample], start: Int, band: GradientBand, at: Int) -> Bool {
+  if not (0 <= start < at < curve.size) { return false }
+  from = curve[at - 1].angle - curve[start].angle
+  to = curve[at].angle - curve[start].angle
+  (to < from and from >= band.span.min and to <= band.span.max)
+    or (band.chord is not none and is_in_span(curve, start, band.span, at))
+}
+
+// Whether rule 10 is about this curve.
+spec fn must_pass_gradient(curve: [Sample], start: Int, band: GradientBand) -> Bool {
+  band.chord is not none
+    and 0 <= start < curve.size
+    and curve[curve.size - 1].angle >= curve[start].angle + band.span.max
+    and (every at in start + 1..curve.size { curve[at - 1].angle <= curve[at].angle })
+    and keeps_to_band(curve, start, band, curve.size)
+    and has_gradient(curve, start, band)
 }
 
 spec fn is_failure(verdict: Verdict, reason: Reason, sample: Int?) -> Bool {

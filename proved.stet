@@ -4,9 +4,10 @@ import ./jointwindow {
   Failure, GradientBand, Limits, Report, Sample, Spec, SpecError, evaluate, judge,
 }
 
-// A bolt that's loose, overtightened or never snug isn't let through.
+// A bolt that's loose, overtightened or never snug isn't let through. With a release, what's said
+// here of a spec with none holds up to shut-off, which `judge_at_shut_off` claims.
 pub fn is_let_through(curve: [Sample], windows: Spec) -> Bool {
-  claim if succeeds and result {
+  claim if succeeds and result and windows.release is none {
     curve.last() is some(last)
       and windows.final_torque.min <= last.torque <= windows.final_torque.max
   }
@@ -19,7 +20,8 @@ pub fn is_let_through(curve: [Sample], windows: Spec) -> Bool {
   claim if succeeds and result {
     every snug in 0..curve.size {
       if is_first_snug(curve, windows, snug) {
-        ends_within_angle(curve, windows, snug) and turns_in_span(curve, windows, snug)
+        turns_in_span(curve, windows, snug)
+          and if windows.release is none { ends_within_angle(curve, windows, snug) }
       }
     }
   }
@@ -37,7 +39,10 @@ pub fn is_let_through(curve: [Sample], windows: Spec) -> Bool {
   }
 
   // Nor, with a chord, is one that turned through more than a chord of the span unseen.
-  claim if succeeds and result and windows.gradient.chord is some(chord) {
+  claim if succeeds
+      and result
+      and windows.release is none
+      and windows.gradient.chord is some(chord) {
     every snug in 0..curve.size {
       every at in snug + 1..curve.size {
         if is_first_snug(curve, windows, snug) and curve[at - 1].angle <= curve[at].angle {
@@ -50,16 +55,76 @@ pub fn is_let_through(curve: [Sample], windows: Spec) -> Bool {
   judge(curve, windows).passed()
 }
 
+// Final torque and final angle are read at the same sample, and no later sample has more torque.
+pub fn judge_at_shut_off(curve: [Sample], windows: Spec) -> Report {
+  claim if succeeds { (result.shut_off_sample is none) == (curve.size == 0) }
+  claim if succeeds and result.shut_off_sample is some(stop) {
+    stop < curve.size
+      and (result.torque is :passed)
+        == (windows.final_torque.min <= curve[stop].torque <= windows.final_torque.max)
+      and (result.angle is :passed)
+        == (result.threshold_sample is some(snug)
+          and is_turned_within(curve, snug, stop, windows.final_angle))
+      and every at in stop..curve.size { curve[at].torque <= curve[stop].torque }
+  }
+
+  // Nothing is cut off without a release, and nothing that's further than it from shut-off.
+  claim if succeeds and result.shut_off_sample is some(stop) {
+    every at in stop + 1..curve.size {
+      windows.release is some(release)
+        and -release <= curve[at].angle - curve[stop].angle <= release
+    }
+  }
+
+  // With a chord, no bolt passes that turned through more than one of the span unseen.
+  claim if succeeds
+      and result.passed()
+      and windows.gradient.chord is some(chord)
+      and result.threshold_sample is some(snug)
+      and result.shut_off_sample is some(stop) {
+    every at in snug + 1..=stop {
+      if curve[at - 1].angle <= curve[at].angle {
+        is_short_step(curve, windows.gradient.span, snug, chord, at)
+      }
+    }
+  }
+
+  judge(curve, windows)
+}
+
+// A good bolt isn't scrapped for being recorded as the tool lets go, at sample `stop`, so long as
+// that's past the span and within the release.
+pub fn judge_released_bolt(curve: [Sample], windows: Spec, snug: Size, stop: Size) -> Report {
+  require snug <= stop < curve.size
+
+  spec release = windows.release else -1
+  spec is_let_go = (every at in snug..stop { curve[at].torque <= curve[stop].torque })
+    and (every at in stop + 1..curve.size { curve[at].torque < curve[stop].torque })
+    and every at in stop..curve.size {
+      curve[at].angle > curve[snug].angle + windows.gradient.span.max
+        and every other in snug..curve.size { curve[other].angle - curve[at].angle <= release }
+    }
+
+  claim if jointwindow.is_sound(windows) and is_first_snug(curve, windows, snug) and is_let_go {
+    succeeds
+      and result.shut_off_sample == stop
+      and if windows.gradient.chord is none {
+        if is_good_bolt(curve[..stop + 1], windows, snug) { result.passed() }
+      }
+  }
+
+  judge(curve, windows)
+}
+
 // A good bolt isn't scrapped, whatever it did before it was snug, and however its torque rose or
 // fell outside the span.
 pub fn judge_good_bolt(curve: [Sample], windows: Spec, snug: Size) -> Report {
-  spec is_good = is_first_snug(curve, windows, snug)
-    and windows.final_torque.min <= curve[curve.size - 1].torque <= windows.final_torque.max
-    and ends_within_angle(curve, windows, snug)
-    and turns_in_span(curve, windows, snug)
-    and every at in snug + 1..curve.size { is_smooth_step(curve, windows, snug, at) }
+  spec is_good = is_good_bolt(curve, windows, snug)
 
-  claim if is_good and windows.gradient.chord is none and jointwindow.is_sound(windows) {
+  claim if is_good
+      and windows.gradient.chord is none
+      and windows.release is none
+      and jointwindow.is_sound(windows) {
     succeeds and result.passed()
   }
 
@@ -72,16 +137,30 @@ pub fn judge_good_bolt(curve: [Sample], windows: Spec, snug: Size) -> Report {
   judge(curve, windows)
 }
 
+spec fn is_good_bolt(curve: [Sample], windows: Spec, snug: Int) -> Bool {
+  is_first_snug(curve, windows, snug)
+    and windows.final_torque.min <= curve[curve.size - 1].torque <= windows.final_torque.max
+    and ends_within_angle(curve, windows, snug)
+    and turns_in_span(curve, windows, snug)
+    and every at in snug + 1..curve.size { is_smooth_step(curve, windows, snug, at) }
+}
+
 // With a chord, a bolt that never turns back, leaves no gap, keeps to the band and turns through
-// the whole span never fails the gradient. Nor does one that stops at the largest final angle
-// instead.
+// the whole span never fails the gradient. Nor, with no release, does one that stops at the largest
+// final angle instead.
 pub fn judge_noisy_bolt(curve: [Sample], windows: Spec, snug: Size) -> Report {
   spec span = windows.gradient.span
   spec chord = windows.gradient.chord else 0
+  spec reach = if windows.release is none {
+    min(span.max, windows.final_angle.max)
+  } else {
+    span.max
+  }
+
   spec is_good = windows.gradient.chord is not none
     and jointwindow.is_sound(windows)
     and is_first_snug(curve, windows, snug)
-    and curve[curve.size - 1].angle - curve[snug].angle >= min(span.max, windows.final_angle.max)
+    and curve[curve.size - 1].angle - curve[snug].angle >= reach
     and (every at in snug + 1..curve.size { is_short_step(curve, span, snug, chord, at) })
     and rises_over_chords(curve, windows, snug, chord)
 
@@ -172,14 +251,24 @@ pub fn judge_sample(curve: [Sample], windows: Spec, at: Size) -> Report {
   }
 
   report = judge(curve, windows)
-  proof is_far_from_an_end(
-    curve,
-    windows,
-    report.threshold_sample else 0,
-    windows.gradient.chord else 0,
-    at,
-  )
+  spec start = report.threshold_sample else 0
+  spec length = windows.gradient.chord else 0
+  spec count = if report.shut_off_sample is some(stop) { stop + 1 } else { 0 }
+
+  // The gradient was judged on the whole curve, or else the sample is in the cut one.
+  proof is_far_from_an_end(curve, windows, start, length, at)
+  proof is_far_from_an_end(curve[..count], windows, start, length, at)
+  proof stays_judged(curve, count, windows, start, length, at)
   report
+}
+
+// A gradient in the cut curve is one in the whole curve too.
+proof fn stays_judged(curve: [Sample], count: Int, windows: Spec, snug: Int, chord: Int, at: Int) {
+  require 0 <= count <= curve.size
+
+  claim if ends_good_gradient(curve[..count], windows, snug, chord, at) {
+    ends_good_gradient(curve, windows, snug, chord, at)
+  }
 }
 
 spec fn ends_good_gradient(curve: [Sample], windows: Spec, snug: Int, chord: Int, at: Int) -> Bool {
@@ -224,10 +313,12 @@ pub fn judge_fully_tightened(curve: [Sample], windows: Spec) -> Report {
     result.threshold_sample is not none
   }
 
-  // One that's sampled at every angle up to the largest final angle has a gradient in the span.
+  // One that's sampled at every angle, and shuts off at the largest final angle or later, has a
+  // gradient in the span.
   claim if succeeds
       and result.threshold_sample is some(snug)
-      and curve[curve.size - 1].angle - curve[snug].angle >= windows.final_angle.max
+      and result.shut_off_sample is some(stop)
+      and curve[stop].angle - curve[snug].angle >= windows.final_angle.max
       and every at in snug..curve.size { curve[at].angle == curve[snug].angle + (at - snug) } {
     turns_in_span(curve, windows, snug)
       and result.gradient is not :failed(Failure { reason: :no_gradient, .. })
@@ -271,8 +362,8 @@ spec fn is_turned_within(curve: [Sample], snug: Int, at: Int, limits: Limits) ->
 }
 
 // In a joint that passed, the gradient between any two samples in the span is in the band, however
-// far apart they are, unless they're closer than a chord. This says nothing of a step into the
-// first of them, or out of the last.
+// far apart they are, unless they're closer than a chord. With no chord, that's up to shut-off.
+// This says nothing of a step into the first of them, or out of the last.
 pub fn judge_stretch(curve: [Sample], windows: Spec, from: Size, to: Size) -> Report {
   require from < to < curve.size
 
@@ -281,7 +372,9 @@ pub fn judge_stretch(curve: [Sample], windows: Spec, from: Size, to: Size) -> Re
   claim if succeeds
       and result.passed()
       and result.threshold_sample is some(start)
-      and start <= from {
+      and result.shut_off_sample is some(stop)
+      and start <= from
+      and (to <= stop or band.chord is not none) {
     if band.span.min <= curve[from].angle - curve[start].angle <= band.span.max
         and band.span.min <= curve[to].angle - curve[start].angle <= band.span.max {
       (band.chord is some(chord) and 0 <= curve[to].angle - curve[from].angle < chord)
@@ -292,6 +385,18 @@ pub fn judge_stretch(curve: [Sample], windows: Spec, from: Size, to: Size) -> Re
   report = judge(curve, windows)
   proof stays_between(curve, from, to)
   proof steps_add_up(curve, band, from, to)
+
+  // Whichever curve was judged, it had both samples, and no step between them went back.
+  prove if report.passed()
+      and report.threshold_sample is some(start)
+      and report.shut_off_sample is some(stop)
+      and (to <= stop or band.chord is not none)
+      and is_turned_within(curve, start, from, band.span)
+      and is_turned_within(curve, start, to, band.span) {
+    jointwindow.keeps_to_band(curve, start, band, curve.size)
+      or (to <= stop and jointwindow.keeps_to_band(curve[..stop + 1], start, band, stop + 1))
+  }
+
   report
 }
 
