@@ -25,23 +25,16 @@
    gradient that was taken and is in the band.
 10. With a chord, a bolt that never turns back, leaves no gap, keeps to the band and turns through
     the whole span never fails the gradient.
-11. A release changes nothing for a spec that doesn't state one.
+11. A spec with no release gets the verdicts that it got before there were releases: its whole curve
+    is judged, and shut-off is the last sample.
 12. Final torque and final angle are read at the same sample, and no later sample has more torque.
 
 ## Other rules
 - The span is a stretch of counted angle, with both ends included.
-- Springing back into the span fails. With no chord, so does torque that changes at a standing angle
-  in it.
+- Springing back into the span fails the joint, even after shut-off. With no chord, so does torque that
+  changes at a standing angle in it, up to shut-off.
 - The span may end past the final angle, and a curve may end inside the span.
 - Final torque and angle are read at shut-off. A peak before the tail isn't held to the final limits.
-- With a release, the tail is the longest run of samples at the curve's end that are each no more than
-  the release behind the largest angle from the threshold sample on. Shut-off is the sample in it with
-  the most torque, or the last of them in a tie.
-- Shut-off is the last sample if there's no release, the tail is empty, or the threshold is never
-  reached. Every report gives it, and an empty curve has none.
-- A joint is judged as if its curve had been cut just after shut-off, unless that would break rule 8,
-  9 or 10.
-- The time that a curve takes grows in step with its samples, whatever the release.
 - With no chord, two samples in the span at different angles are enough. With one, the span needs two
   samples that are at least two chords apart.
 - The lookup may read files, ports and a page's vars. A web page should call `judge` instead.

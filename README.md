@@ -49,8 +49,9 @@ demo/main.stet is a longer example.
 | `report.passed()` | Says whether the whole joint passed. |
 | `spec.check()` | Refuses a spec that makes no sense, so that you can find it before a bolt does. |
 
-A `Report` has the verdicts `torque`, `angle` and `gradient`, and the `threshold_sample` that angle
-was counted from. A verdict is `:passed`, or `:failed(Failure { reason, sample, measured_from })`.
+A `Report` has the verdicts `torque`, `angle` and `gradient`, the `threshold_sample` that angle was
+counted from, and the `shut_off_sample` that the final torque and angle were read at, which is none
+for an empty curve. A verdict is `:passed`, or `:failed(Failure { reason, sample, measured_from })`.
 `measured_from` is none unless a gradient over a [chord](#a-chord) was too low or too high.
 
 The lookup is a `readonly fn`. It may read a Map, a file or a `readonly` operation of your own port,
@@ -60,13 +61,18 @@ spec that makes no sense, the call fails with a `SpecError`, and the bolt gets n
 
 A spec makes no sense if one of its windows doesn't (NOTES.md lists the cases), if its span starts at
 or past the largest final angle, or if its threshold is above the largest final torque. A chord has to
-be at least 1, and four of them have to fit in the span, up to the largest final angle. The gradient's
-band isn't compared with the final torque, so a spec that's accepted may still fail every bolt.
+be at least 1, and four of them have to fit in the span, up to the largest final angle. A release has
+to be at least 0. The gradient's band isn't compared with the final torque, so a spec that's accepted
+may still fail every bolt.
 
 ## How the windows are judged
-**Torque and angle** are read at the last sample, so end the curve at shut-off, before the tool lets
-go. A peak isn't held to the limits: a bolt that peaks at 900 Nm and ends at 45 passes a limit of 50.
-Angle is counted from the first sample at or above the threshold torque.
+**Shut-off** is the last sample, so end the curve before the tool lets go, or else state a
+[release](#a-release). With one, the rest of this section is about the curve up to shut-off, apart from
+the three cases given there.
+
+**Torque and angle** are read at shut-off. An earlier peak isn't held to the limits: a bolt that peaks
+at 900 Nm and shuts off at 45 passes a limit of 50. Angle is counted from the first sample at or above
+the threshold torque.
 
 **The span** is a stretch of that counted angle. It may end past the final angle, and a curve may end
 inside it. With no chord, two samples in it at different angles are enough, however little of it they
@@ -137,43 +143,103 @@ more. With the chord above and a sample at each tenth of a degree:
 Sparser samples can hide more. Up to a chord at each end of the span may have no sample at all, and
 nothing is seen there.
 
+## A release
+A release is how far the angle may move as the tool lets go. It lets you hand over a curve that goes on
+after shut-off, while the torque falls away. Here the head bolt gets one of 3 degrees:
+
+```stet
+const released = Spec { ..head_bolt, release: 30 }
+
+fn main() {
+  points = [(0, 1000), (100, 1600), (400, 3400), (600, 4600), (598, 2300), (595, 0)]
+  curve = points.map(((angle, torque)) => Sample { torque, angle })
+  Console.print("{jointwindow.judge(curve, head_bolt).torque}")  // fail at sample 4: too low
+
+  report = jointwindow.judge(curve, released)
+  Console.print("{report.passed()}")  // true
+  if report.shut_off_sample is some(at) {
+    Console.print("sample {at}, torque {curve[at].torque}")  // sample 3, torque 4600
+  }
+}
+```
+
+Take the largest angle from the threshold sample on. The **tail** is the longest run of samples at the
+curve's end that are each no more than the release behind that angle. **Shut-off** is the sample in the
+tail with the most torque, or the last of them in a tie. It's the last sample if the tail is empty or
+the threshold is never reached. The joint is judged as if the curve had been cut just after shut-off.
+
+**A release doesn't excuse what happens in the span.** The gradient is judged on the whole curve, as
+with no release, in three cases:
+- The joint would pass, but after shut-off the bolt turned back from or to a sample in the span, or
+  over the whole span.
+- The joint would pass with a chord, but a sample after shut-off is in the span.
+- With a chord, the bolt never turned back, turned through the whole span, and passes the gradient on
+  the whole curve. An early shut-off then can't fail it for having no gradient.
+
+A million samples take at most about 60 ms, whatever the release.
+
+**Choose the shortest release that covers the tool letting go.**
+- On recordings of good bolts, measure from the largest angle to the smallest, from shut-off to the
+  end. Take the worst, and add the encoder's noise. A bolt that coasts on by 2 degrees and then springs
+  back by 3 needs 30.
+- If it's too short, a sample on the way down is taken for shut-off. That usually fails a good bolt as
+  too low, but it can also pass one that shut off too high.
+- End the span more than the release before the smallest final angle, as the head bolt's does. If the
+  tool lets go in the span, a good bolt fails for springing back, or with a chord, for its falling
+  torque. A station with such a spec still has to cut its curves by hand.
+
+**A release hides whatever it can't tell from the tool letting go.** With the release above:
+- A head bolt whose thread strips or whose shank breaks passes, if it was within its windows at its
+  peak and the tool stops within 3 degrees of there.
+- So does one that's backed off by up to 3 degrees, even if it's left loose or tightened again to less.
+- One that shuts off at 70 degrees can turn on to 73, past its largest final angle, and pass.
+
+It can also fail a bolt that passes without it, since the most torque in the tail is held to the
+limits, and the angle is read there. A bolt that yields is read at its peak if that's in the tail.
+
 ## What's proved
 For every curve and every spec, over the whole range of an Int:
 - A joint passes exactly when all three windows pass.
 - Angle is counted from the first sample at or above the threshold, and a joint that never reaches
   the threshold fails.
+- Shut-off is the sample described above. Final torque and final angle are both read there, and no
+  later sample has more torque, or is further from it than the release. With no release, it's the last
+  sample, and every window is judged on the whole curve.
 - Each window passes or fails exactly as described above, with the reason and the samples in the
-  table.
+  table. That includes the cut, and the three cases where the gradient isn't cut.
 - In a joint that passed, the final torque and angle are within their limits, and the bolt turned
-  between two samples in the span. The gradient between any two samples in the span is in the band,
-  however far apart they are, unless they're closer than a chord.
-- In a joint that passed with a chord, no step left a gap, and no sample in the span went unjudged:
-  each is one end of a gradient over a chord or more that's in the band.
+  between two samples in the span. Up to shut-off, the gradient between any two samples in the span is
+  in the band, however far apart they are, unless they're closer than a chord.
+- In a joint that passed with a chord, no step up to shut-off left a gap. No sample in the span went
+  unjudged, even after shut-off: each is one end of a gradient over a chord or more that's in the band.
 - A joint never passes if, after the threshold sample, its bolt turned back from or to a sample in the
-  span, or over the whole span.
+  span, or over the whole span, even after shut-off.
 - A gradient that's called too low or too high is outside the band, and between two samples in the
   span. With a chord, they're the two that the failure names, and a chord or more apart.
-- With no chord, a good bolt passes: one that ends within both limits, never turns back after the
-  threshold, turns between two samples in the span, and keeps to the band there. Its spec has to make
-  sense. Such a bolt's spec is never refused for a span past the final angle, nor for its threshold
-  unless the threshold sample was above the largest final torque.
+- With no chord and no release, a good bolt passes: one that ends within both limits, never turns back
+  after the threshold, turns between two samples in the span, and keeps to the band there. Its spec has
+  to make sense. Such a bolt's spec is never refused for a span past the final angle, nor for its
+  threshold unless the threshold sample was above the largest final torque.
+- With a release and no chord, that bolt passes with the tool's letting go recorded too, if it ended at
+  its most torque, the later samples have less, and from its end on the angle stays past the span and
+  within the release of the largest.
 - With a chord, in a spec that makes sense, the gradient passes for a bolt that never turns back after
   the threshold, leaves no gap, keeps to the band over a chord or more, and turns through the whole
-  span, or up to the largest final angle.
+  span, or with no release, up to the largest final angle.
 - `judge` refuses a spec exactly when it makes no sense, and for its first fault in the order of
   `SpecError`.
 - An accepted spec's threshold and span are within reach. A bolt that gets up to the largest final
-  torque has reached the threshold. One that's then sampled once at each tenth of a degree, up to the
-  largest final angle, never fails for having no gradient in the span.
+  torque has reached the threshold. One that's then sampled once at each tenth of a degree, and shuts
+  off at the largest final angle or later, never fails for having no gradient in the span.
 - `evaluate` asks the lookup exactly once, for the joint that you named, and judges the curve by that
   answer. It fails with `:unknown_joint` if there's no spec, and passes on the lookup's own failure.
 - The package's own code never panics or overflows, and always finishes.
 
 The proofs stop at the samples and the spec that you hand over. They don't say that the units are
-right, that the curve ends at shut-off, or that your lookup finds the right spec, finishes or doesn't
-panic. Nor do they say that the samples cover the span: a drop in torque before its first sample or
-after its last isn't seen. `evaluate` is proved with a port in the lookup's place, which may give any
-answer, or fail with one type that stands for yours.
+right, that the tool really shut off at the shut-off sample, or that your lookup finds the right spec,
+finishes or doesn't panic. Nor do they say that the samples cover the span: a drop in torque before its
+first sample or after its last isn't seen. `evaluate` is proved with a port in the lookup's place,
+which may give any answer, or fail with one type that stands for yours.
 
 ## What's only tested
 - That a lookup can't change the curve or the specs. The compiler enforces it, and
@@ -183,8 +249,9 @@ answer, or fail with one type that stands for yours.
   a curve that the page keeps in a var. In a page, find the spec yourself and call `judge`.
 - That you can catch a `SpecError` that your lookup fails with, and tell it from your own failures.
 - That the time grows in step with the samples. test/million-samples.stet checks that a million take
-  under a second, with chords of 1, 100,000 and 250,000 samples.
-- That a noisy head bolt passes with a chord, and the examples of what a chord hides.
+  under a second, with chords of 1, 100,000 and 250,000 samples, and with the whole curve in the tail.
+- That a noisy head bolt passes with a chord, with a release or without, and the examples of what a
+  chord and a release hide.
 - The printed text of each verdict and each `SpecError`.
 - That the examples and the calls above work from outside the package.
 

@@ -459,3 +459,41 @@ test "with a chord, an early shut-off doesn't fail a gradient that's good throug
   expect "{judge_points(spiked + [(595, 0)], windows).gradient}" == too_little
   expect "{judge_points(spiked, with_release(600)).gradient}" == too_little
 }
+
+test "200 good bolts that are recorded as the tool lets go all pass with a release" (seed: Int) {
+  var rng = random.new(seed)
+  for _ in 0..200 {
+    var points = List.filled_by(121, i => (5 * i, 1000 + 30 * i + rng.below(21) - 10))
+    moved = rng.below(61) - 30
+    for i in 1..=10 { points.push((600 + moved * i / 10, 4600 - 460 * i)) }
+    expect not judge_points(points, with_chord(50)).passed()
+
+    report = judge_points(points, with_release(30, with_chord(50)))
+    expect report.passed() and report.shut_off_sample == 120
+  }
+}
+
+test "a release has to cover the angle from its largest to its smallest" {
+  expect let_go([(620, 2300), (590, 0)], 30).passed()
+  expect not let_go([(620, 2300), (590, 0)], 29).passed()
+}
+
+test "a release that's too short can pass a bolt that shut off too high" {
+  points: List<(Int, Int)> = [(650, 5100), (660, 4800), (690, 0)]
+  expect let_go(points, 30).passed()
+  expect "{let_go(points, 40).torque}" == "fail at sample 4: too high"
+}
+
+test "a release hides just the faults that the README says" {
+  (more, hides) = each((0, true), (1, false))
+  expect let_go([(610, 2000), (630 + more, 500)]).passed() == hides
+  expect let_go([(570 - more, 0)]).passed() == hides
+  expect let_go([(570 - more, 0), (590, 3000), (588, 0)]).passed() == hides
+  expect let_go([(700, 4900), (730 + more, 4800)]).passed() == hides
+}
+
+test "a bolt that yields is read at its peak, if that's in the tail" {
+  yielding = [(0, 1000), (100, 1600), (400, 3400), (490, 4100), (510, 4050)]
+  expect judge_points(yielding).passed()
+  expect "{judge_points(yielding, with_release(30)).angle}" == "fail at sample 3: too low"
+}
