@@ -258,17 +258,7 @@ pub fn judge_sample(curve: [Sample], windows: Spec, at: Size) -> Report {
   // The gradient was judged on the whole curve, or else the sample is in the cut one.
   proof is_far_from_an_end(curve, windows, start, length, at)
   proof is_far_from_an_end(curve[..count], windows, start, length, at)
-  proof stays_judged(curve, count, windows, start, length, at)
   report
-}
-
-// A gradient in the cut curve is one in the whole curve too.
-proof fn stays_judged(curve: [Sample], count: Int, windows: Spec, snug: Int, chord: Int, at: Int) {
-  require 0 <= count <= curve.size
-
-  claim if ends_good_gradient(curve[..count], windows, snug, chord, at) {
-    ends_good_gradient(curve, windows, snug, chord, at)
-  }
 }
 
 spec fn ends_good_gradient(curve: [Sample], windows: Spec, snug: Int, chord: Int, at: Int) -> Bool {
