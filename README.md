@@ -198,48 +198,63 @@ It can also fail a bolt that passes without it, since the most torque in the tai
 limits, and the angle is read there. A bolt that yields is read at its peak if that's in the tail.
 
 ## What's proved
-For every curve and every spec, over the whole range of an Int:
-- A joint passes exactly when all three windows pass.
-- Angle is counted from the first sample at or above the threshold, and a joint that never reaches
-  the threshold fails.
-- Shut-off is the sample described above. Final torque and final angle are both read there, and no
-  later sample has more torque, or is further from it than the release. With no release, it's the last
-  sample, and every window is judged on the whole curve.
-- Each window passes or fails exactly as described above, with the reason and the samples in the
-  table. That includes the cut, and the three cases where the gradient isn't cut.
-- In a joint that passed, the final torque and angle are within their limits, and the bolt turned
-  between two samples in the span. Up to shut-off, the gradient between any two samples in the span is
-  in the band, however far apart they are, unless they're closer than a chord.
-- In a joint that passed with a chord, no step up to shut-off left a gap. No sample in the span went
-  unjudged, even after shut-off: each is one end of a gradient over a chord or more that's in the band.
-- A joint never passes if, after the threshold sample, its bolt turned back from or to a sample in the
-  span, or over the whole span, even after shut-off.
-- A gradient that's called too low or too high is outside the band, and between two samples in the
-  span. With a chord, they're the two that the failure names, and a chord or more apart.
-- With no chord and no release, a good bolt passes: one that ends within both limits, never turns back
-  after the threshold, turns between two samples in the span, and keeps to the band there. Its spec has
-  to make sense. Such a bolt's spec is never refused for a span past the final angle, nor for its
-  threshold unless the threshold sample was above the largest final torque.
-- With a release and no chord, that bolt passes with the tool's letting go recorded too, if it ended at
-  its most torque, the later samples have less, and from its end on the angle stays past the span and
-  within the release of the largest.
-- With a chord, in a spec that makes sense, the gradient passes for a bolt that never turns back after
-  the threshold, leaves no gap, keeps to the band over a chord or more, and turns through the whole
-  span, or with no release, up to the largest final angle.
-- `judge` refuses a spec exactly when it makes no sense, and for its first fault in the order of
-  `SpecError`.
-- An accepted spec's threshold and span are within reach. A bolt that gets up to the largest final
-  torque has reached the threshold. One that's then sampled once at each tenth of a degree, and shuts
-  off at the largest final angle or later, never fails for having no gradient in the span.
-- `evaluate` asks the lookup exactly once, for the joint that you named, and judges the curve by that
-  answer. It fails with `:unknown_joint` if there's no spec, and passes on the lookup's own failure.
-- The package's own code never panics or overflows, and always finishes.
+These hold for every curve and every spec, over the whole range of an Int.
 
-The proofs stop at the samples and the spec that you hand over. They don't say that the units are
-right, that the tool really shut off at the shut-off sample, or that your lookup finds the right spec,
-finishes or doesn't panic. Nor do they say that the samples cover the span: a drop in torque before its
-first sample or after its last isn't seen. `evaluate` is proved with a port in the lookup's place,
-which may give any answer, or fail with one type that stands for yours.
+**The verdicts are exact.**
+- A joint passes exactly when all three windows pass.
+- Each window passes or fails just as described above, with a chord and a release too. A failure has
+  the reason and the samples that the table gives.
+- Angle is counted from the first sample at or above the threshold. A joint that never reaches the
+  threshold fails.
+- Shut-off is the sample described above, and final torque and final angle are both read there. No
+  later sample has more torque, or an angle that differs from shut-off's by more than the release.
+- With no release, shut-off is the last sample, and the whole curve is judged.
+- A gradient that's called too low or too high really is outside the band, between two samples in the
+  span. With a chord, the failure names both, and they're a chord or more apart.
+
+**In a joint that passed:**
+- The torque and the angle were within their limits at shut-off.
+- The bolt turned forward between two samples in the span.
+- Up to shut-off, the gradient between any two samples in the span is in the band, unless they're
+  closer than a chord.
+- After the threshold sample, the bolt never turned back in the span, into it, out of it or over it,
+  even after shut-off.
+- With a chord, there's no gap up to shut-off. Every sample in the span, even after shut-off, is one end
+  of a gradient over a chord or more that's in the band.
+
+**A good bolt passes,** if its spec makes sense. Here a good bolt never turns back after the threshold,
+until the tool lets go, and each gradient that's taken in the span is in the band.
+- With no chord and no release, it passes if it ends within both final limits, and turned between two
+  samples in the span.
+- With a release and no chord, that bolt still passes when the tool's letting go is recorded, given two
+  things. It shuts off at its most torque, and has less afterwards. And from shut-off on, its angle
+  stays past the span, and within the release of its largest angle.
+- With a chord, it passes the gradient if it leaves no gap, turns through the whole span and doesn't
+  spring back. With no release, turning as far as the largest final angle is enough.
+
+**A spec is refused exactly when it makes no sense,** and for its first fault in the order of
+`SpecError`.
+- If a good bolt meets the spec's windows with no chord and no release, the span isn't refused as past
+  the final angle. Nor is the threshold refused, unless that bolt's threshold sample was above the
+  largest final torque.
+- In an accepted spec, a bolt that gets up to the largest final torque has reached the threshold.
+- In an accepted spec, the span can be reached. A bolt never fails for having no gradient if it's sampled
+  once at each tenth of a degree, and shuts off at the largest final angle or later.
+
+**`evaluate` asks the lookup exactly once,** for the joint that you named, and judges the curve by that
+answer. It fails with `:unknown_joint` if there's no spec, and passes on the lookup's own failure. This
+is proved with a stand-in for your lookup, which may give any answer, or fail with one type of error.
+
+**The package's own code never panics or overflows, and always finishes.**
+
+**What the proofs don't say.** They stop at the samples and the spec that you hand over.
+- A pass doesn't say that the bolt was left tight, or was never overloaded. Only the readings at shut-off
+  are held to the final limits. With a release, a bolt that strips or is backed off can be taken for
+  the tool letting go.
+- A pass doesn't say that the samples cover the span. A drop in torque before the span's first sample,
+  or after its last, isn't seen.
+- Nothing says that the units are right, or that your lookup finds the right spec, finishes or doesn't
+  panic.
 
 ## What's only tested
 - That a lookup can't change the curve or the specs. The compiler enforces it, and
