@@ -497,3 +497,34 @@ test "a bolt that yields is read at its peak, if that's in the tail" {
   expect judge_points(yielding).passed()
   expect "{judge_points(yielding, with_release(30)).angle}" == "fail at sample 3: too low"
 }
+
+// The head bolt's report on the tightening's first three samples and then these points.
+fn after_span(points: List<(Int, Int)>, release: Int? = none) -> Report {
+  judge_points(tightening[..3] + points, Spec { ..head_bolt, release })
+}
+
+test "a bolt that went above the largest final torque fails, though it came back" {
+  overloaded: List<(Int, Int)> = [(650, 5100), (660, 4800), (690, 0)]
+  expect "{let_go(overloaded, each(30, none)).torque}" == "fail at sample 4: too high"
+  expect let_go(overloaded).shut_off_sample == 5
+}
+
+test "the first sample above the largest final torque is named, and one on it passes" {
+  expect after_span([(500, 5000), (600, 4500)]).passed()
+  expect "{after_span([(500, 5001), (600, 4500)]).torque}" == "fail at sample 3: too high"
+  expect "{after_span([(500, 5100), (550, 4900), (600, 5200)]).torque}"
+    == "fail at sample 3: too high"
+}
+
+test "a bolt that turned past the largest final angle fails, though it came back" {
+  expect after_span([(700, 4900), (600, 4600)]).passed()
+
+  report = after_span([(each(701, 900), 4900), (600, 4600)])
+  expect "{report.angle}" == "fail at sample 3: too high"
+  expect report.torque == :passed and report.gradient == :passed
+}
+
+test "an angle before the threshold sample or after shut-off isn't held to the largest" {
+  expect judge_points([(900, 0)] + tightening).passed()
+  expect after_span([(700, 4600), (730, 0)], 30).passed()
+}
