@@ -55,6 +55,24 @@ pub fn is_let_through(curve: [Sample], windows: Spec) -> Bool {
   judge(curve, windows).passed()
 }
 
+// A bolt that was ever overloaded, or was turned too far before shut-off, isn't let through,
+// however it ended.
+pub fn judge_overload(curve: [Sample], windows: Spec) -> Report {
+  claim if succeeds and result.passed() {
+    every sample in curve { sample.torque <= windows.final_torque.max }
+  }
+
+  claim if succeeds and result.passed() {
+    result.threshold_sample is some(snug)
+      and result.shut_off_sample is some(stop)
+      and every at in snug..=stop {
+        curve[at].angle <= curve[snug].angle + windows.final_angle.max
+      }
+  }
+
+  judge(curve, windows)
+}
+
 // Final torque and final angle are read at the same sample, and no later sample has more torque.
 pub fn judge_at_shut_off(curve: [Sample], windows: Spec) -> Report {
   claim if succeeds { (result.shut_off_sample is none) == (curve.size == 0) }
