@@ -26,15 +26,16 @@
 10. With a chord, a bolt that never turns back, leaves no gap, keeps to the band and turns through
     the whole span never fails the gradient.
 11. A spec with no release gets the verdicts that it got before there were releases: its whole curve
-    is judged, and shut-off is the last sample.
+    is judged, and shut-off is the last sample. Rule 13 outranks this.
 12. Final torque and final angle are read at the same sample, and no later sample has more torque.
+13. A joint never passes if any sample is above the largest final torque, or if its counted angle was
+    past the largest final angle, up to shut-off.
 
 ## Other rules
 - The span is a stretch of counted angle, with both ends included.
 - Springing back into the span fails the joint, even after shut-off. With no chord, so does torque that
   changes at a standing angle in it, up to shut-off.
 - The span may end past the final angle, and a curve may end inside the span.
-- Final torque and angle are read at shut-off. A peak before the tail isn't held to the final limits.
 - With no chord, two samples in the span at different angles are enough. With one, the span needs two
   samples that are at least two chords apart.
 - The lookup may read files, ports and a page's vars. A web page should call `judge` instead.

@@ -70,9 +70,10 @@ may still fail every bolt.
 [release](#a-release). With one, the rest of this section is about the curve up to shut-off, apart from
 the three cases given there.
 
-**Torque and angle** are read at shut-off. An earlier peak isn't held to the limits: a bolt that peaks
-at 900 Nm and shuts off at 45 passes a limit of 50. Angle is counted from the first sample at or above
-the threshold torque.
+**Torque and angle** have to be within their limits at shut-off, and never above them before it. So a
+bolt that peaks at 51 Nm and shuts off at 45 fails a limit of 50, and so does one that reads 51 for a
+single sample. Angle is counted from the first sample at or above the threshold torque, and earlier
+angles aren't judged.
 
 **The span** is a stretch of that counted angle. It may end past the final angle, and a curve may end
 inside it. With no chord, two samples in it at different angles are enough, however little of it they
@@ -94,7 +95,7 @@ sample count. Any other step may go back. A chord changes none of this, however 
 
 | Reason | Window | The sample that it names |
 |-|-|-|
-| `:too_high` | torque, angle | The first of those that stay above the window to the end |
+| `:too_high` | torque, angle | The first that's above the window, whatever the reading at shut-off |
 | `:too_low` | torque, angle | The first of those that stay below the window to the end, or the last sample if the curve never got up to it |
 | `:turned_back`, `:too_low`, `:too_high`, `:gap` | gradient | The first that ends a step or a gradient which breaks a rule above. If it breaks several, the reasons come in this order. With a chord, the bad gradient that starts latest decides between too low and too high, and its start is `measured_from` |
 | `:no_gradient` | gradient | No rule is broken, but the span has no two samples at different angles, or with a chord, two chords apart. It names the first sample past the span, or else the last |
@@ -183,7 +184,7 @@ A million samples take at most about 60 ms, whatever the release.
   end. Take the worst, and add the encoder's noise. A bolt that coasts on by 2 degrees and then springs
   back by 3 needs 30.
 - If it's too short, a sample on the way down is taken for shut-off. That usually fails a good bolt as
-  too low, but it can also pass one that shut off too high.
+  too low.
 - End the span more than the release before the smallest final angle, as the head bolt's does. If the
   tool lets go in the span, a good bolt fails for springing back, or with a chord, for its falling
   torque. A station with such a spec still has to cut its curves by hand.
@@ -194,8 +195,8 @@ A million samples take at most about 60 ms, whatever the release.
 - So does one that's backed off by up to 3 degrees, even if it's left loose or tightened again to less.
 - One that shuts off at 70 degrees can turn on to 73, past its largest final angle, and pass.
 
-It can also fail a bolt that passes without it, since the most torque in the tail is held to the
-limits, and the angle is read there. A bolt that yields is read at its peak if that's in the tail.
+It can also fail a bolt that passes without it, since the angle is read at the most torque in the
+tail. A bolt that yields is read at its peak if that's in the tail.
 
 ## What's proved
 These hold for every curve and every spec, over the whole range of an Int.
@@ -214,6 +215,8 @@ These hold for every curve and every spec, over the whole range of an Int.
 
 **In a joint that passed:**
 - The torque and the angle were within their limits at shut-off.
+- No sample is above the largest final torque. Up to shut-off, the counted angle was never past the
+  largest final angle.
 - The bolt turned forward between two samples in the span.
 - Up to shut-off, the gradient between any two samples in the span is in the band, unless they're
   closer than a chord.
@@ -224,8 +227,8 @@ These hold for every curve and every spec, over the whole range of an Int.
 
 **A good bolt passes,** if its spec makes sense. Here a good bolt never turns back after the threshold,
 until the tool lets go, and each gradient that's taken in the span is in the band.
-- With no chord and no release, it passes if it ends within both final limits, and turned between two
-  samples in the span.
+- With no chord and no release, it passes if it ends within both final limits, was never above the
+  largest final torque, and turned between two samples in the span.
 - With a release and no chord, that bolt still passes when the tool's letting go is recorded, given two
   things. It shuts off at its most torque, and has less afterwards. And from shut-off on, its angle
   stays past the span, and within the release of its largest angle.
@@ -248,9 +251,8 @@ is proved with a stand-in for your lookup, which may give any answer, or fail wi
 **The package's own code never panics or overflows, and always finishes.**
 
 **What the proofs don't say.** They stop at the samples and the spec that you hand over.
-- A pass doesn't say that the bolt was left tight, or was never overloaded. Only the readings at shut-off
-  are held to the final limits. With a release, a bolt that strips or is backed off can be taken for
-  the tool letting go.
+- A pass doesn't say that the bolt was left tight. With a release, a bolt that strips or is backed off
+  can be taken for the tool letting go.
 - A pass doesn't say that the samples cover the span. A drop in torque before the span's first sample,
   or after its last, isn't seen.
 - Nothing says that the units are right, or that your lookup finds the right spec, finishes or doesn't

@@ -141,7 +141,7 @@ pub fn Spec.check(self) fails SpecError {
   if @gradient.rise.min > @gradient.rise.max { fail :gradient_rise }
   if @gradient.per_angle < 1 { fail :gradient_per_angle }
 
-  // A bolt could only meet these by overshooting a final limit and coming back.
+  // A bolt could only meet these by going past an upper limit, which fails it.
   if @gradient.span.min >= @final_angle.max { fail :span_past_angle }
   if @threshold_torque > @final_torque.max { fail :threshold_above_torque }
 
@@ -300,7 +300,8 @@ fn judge_angle(curve: [Sample], start: Size, limits: Limits) -> Verdict {
 // An i128 holds the difference of any two Ints.
 fn turn(from: Sample, to: Sample) -> i128 { i128(to.angle) - from.angle }
 
-// Judges the last sample's reading. Only the samples from `start` on have a reading.
+// Holds every reading to the upper limit, and the last one to the lower limit too. Only the samples
+// from `start` on have a reading.
 fn judge_final(
   curve: [Sample],
   start: Size,
@@ -309,20 +310,18 @@ fn judge_final(
 ) -> Verdict {
   require start < curve.size
 
-  last = curve.size - 1
-  final = reading(curve[last])
-  var left_at = last
-  if final > limits.max {
-    while left_at > start and reading(curve[left_at - 1]) > limits.max { left_at -= 1 }
-    failed_at(left_at, :too_high)
-  } else if final < limits.min {
-    while left_at > start and reading(curve[left_at - 1]) < limits.min { left_at -= 1 }
-
-    // A curve that never got up to the window didn't leave it, so it's named where it stopped.
-    failed_at(if left_at == start { last } else { left_at }, :too_low)
-  } else {
-    :passed
+  for at in start..curve.size {
+    if reading(curve[at]) > limits.max { return failed_at(at, :too_high) }
   }
+
+  last = curve.size - 1
+  if reading(curve[last]) >= limits.min { return :passed }
+
+  var left_at = last
+  while left_at > start and reading(curve[left_at - 1]) < limits.min { left_at -= 1 }
+
+  // A curve that never got up to the window didn't leave it, so it's named where it stopped.
+  failed_at(if left_at == start { last } else { left_at }, :too_low)
 }
 
 // Judges the gradients between samples in the span: over each step, or else over a chord or more.
@@ -625,16 +624,17 @@ spec fn counted_angles(curve: [Sample], start: Int) -> [Int] {
   curve.map(sample => sample.angle - origin.angle)
 }
 
-// What a window on the last reading has to say, when the readings count from `start` on.
+// What a final torque's or angle's limits have to say, when the readings count from `start` on.
 spec fn is_final_verdict(verdict: Verdict, readings: [Int], start: Int, limits: Limits) -> Bool {
   if not (0 <= start < readings.size) { return false }
   last = readings.size - 1
-  :failed(failure) = verdict else return limits.min <= readings[last] <= limits.max
+  is_never_above = every i in start..readings.size { readings[i] <= limits.max }
+  :failed(failure) = verdict else return is_never_above and readings[last] >= limits.min
   at = failure.sample else return false
   start <= at <= last and failure.measured_from is none and match failure.reason {
-    :too_high => (every i in at..readings.size { readings[i] > limits.max })
-      and (at == start or readings[at - 1] <= limits.max)
-    :too_low => (every i in at..readings.size { readings[i] < limits.min })
+    :too_high => readings[at] > limits.max and every i in start..at { readings[i] <= limits.max }
+    :too_low => is_never_above
+      and (every i in at..readings.size { readings[i] < limits.min })
       and ((at > start and readings[at - 1] >= limits.min)
         or (at == last and every i in start..last { readings[i] < limits.min }))
     else => false

@@ -34,9 +34,9 @@ test "a final torque on a limit passes, and one a hundredth beyond it fails" {
   expect torque_verdict([0, 5001]) == failure(:too_high, 1)
 }
 
-test "too much torque names the sample that went over for good" {
+test "too much torque names the first sample that went over" {
   expect torque_verdict([0, 5000, 5001, 5200, 5100]) == failure(:too_high, 2)
-  expect torque_verdict([0, 5100, 4900, 5100, 5200]) == failure(:too_high, 3)
+  expect torque_verdict([0, 5100, 4900, 5100, 5200]) == failure(:too_high, 1)
   expect torque_verdict([5100, 5200]) == failure(:too_high, 0)
 }
 
@@ -48,8 +48,8 @@ test "a torque that never gets up to the window names the last sample" {
   expect torque_verdict([0, 3999, 3000]) == failure(:too_low, 2)
 }
 
-test "an overshoot that comes back passes, since the limits are on the final torque" {
-  expect torque_verdict([0, 6000, 4500]) == :passed
+test "an overshoot fails as too high, wherever the torque ends" {
+  expect torque_verdict([0, 6000, each(4500, 3999)]) == failure(:too_high, 1)
 }
 
 test "angle is counted from the first sample at or above the threshold" {
@@ -77,6 +77,7 @@ test "a final angle on a limit passes, and one a tenth beyond it fails" {
 
 test "a wrong angle names the sample where the window was left" {
   expect angle_verdict([50, 51, 90]) == failure(:too_high, 3)
+  expect angle_verdict([51, 40, each(20, 40, 60)]) == failure(:too_high, 2)
   expect angle_verdict([30, 29, 20]) == failure(:too_low, 3)
   expect angle_verdict([10, 20, 25]) == failure(:too_low, 4)
 }

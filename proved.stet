@@ -58,10 +58,7 @@ pub fn is_let_through(curve: [Sample], windows: Spec) -> Bool {
 // A bolt that was ever overloaded, or was turned too far before shut-off, isn't let through,
 // however it ended.
 pub fn judge_overload(curve: [Sample], windows: Spec) -> Report {
-  claim if succeeds and result.passed() {
-    every sample in curve { sample.torque <= windows.final_torque.max }
-  }
-
+  claim if succeeds and result.passed() { is_never_overloaded(curve, windows) }
   claim if succeeds and result.passed() {
     result.threshold_sample is some(snug)
       and result.shut_off_sample is some(stop)
@@ -73,16 +70,23 @@ pub fn judge_overload(curve: [Sample], windows: Spec) -> Report {
   judge(curve, windows)
 }
 
+spec fn is_never_overloaded(curve: [Sample], windows: Spec) -> Bool {
+  every sample in curve { sample.torque <= windows.final_torque.max }
+}
+
 // Final torque and final angle are read at the same sample, and no later sample has more torque.
 pub fn judge_at_shut_off(curve: [Sample], windows: Spec) -> Report {
   claim if succeeds { (result.shut_off_sample is none) == (curve.size == 0) }
   claim if succeeds and result.shut_off_sample is some(stop) {
     stop < curve.size
       and (result.torque is :passed)
-        == (windows.final_torque.min <= curve[stop].torque <= windows.final_torque.max)
+        == (curve[stop].torque >= windows.final_torque.min and is_never_overloaded(curve, windows))
       and (result.angle is :passed)
         == (result.threshold_sample is some(snug)
-          and is_turned_within(curve, snug, stop, windows.final_angle))
+          and is_turned_within(curve, snug, stop, windows.final_angle)
+          and every at in snug..stop {
+            curve[at].angle <= curve[snug].angle + windows.final_angle.max
+          })
       and every at in stop..curve.size { curve[at].torque <= curve[stop].torque }
   }
 
@@ -131,15 +135,17 @@ pub fn judge_released_bolt(curve: [Sample], windows: Spec, snug: Size, stop: Siz
       }
   }
 
+  proof stays_between(curve, snug, stop)
   judge(curve, windows)
 }
 
 // A good bolt isn't scrapped, whatever it did before it was snug, and however its torque rose or
-// fell outside the span.
+// fell outside the span, so long as it was never overloaded.
 pub fn judge_good_bolt(curve: [Sample], windows: Spec, snug: Size) -> Report {
   spec is_good = is_good_bolt(curve, windows, snug)
 
   claim if is_good
+      and is_never_overloaded(curve, windows)
       and windows.gradient.chord is none
       and windows.release is none
       and jointwindow.is_sound(windows) {
@@ -152,6 +158,8 @@ pub fn judge_good_bolt(curve: [Sample], windows: Spec, snug: Size) -> Report {
     curve[snug].torque > windows.final_torque.max
   }
 
+  // It never turns back, so it's never past the angle that it ends at.
+  proof if is_good { stays_between(curve, snug, curve.size - 1) }
   judge(curve, windows)
 }
 

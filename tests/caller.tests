@@ -364,7 +364,7 @@ test "too much torque at shut-off fails, though the curve ends within the limits
   points: List<(Int, Int)> = [(690, 5100), (695, 5140), (693, 4500)]
   report = let_go(points)
   expect report.shut_off_sample == 5 and "{report.torque}" == "fail at sample 4: too high"
-  expect let_go(points, none).passed()
+  expect let_go(points, none).torque == report.torque
 }
 
 test "the final angle is read at shut-off, wherever it springs back to" {
@@ -478,12 +478,6 @@ test "a release has to cover the angle from its largest to its smallest" {
   expect not let_go([(620, 2300), (590, 0)], 29).passed()
 }
 
-test "a release that's too short can pass a bolt that shut off too high" {
-  points: List<(Int, Int)> = [(650, 5100), (660, 4800), (690, 0)]
-  expect let_go(points, 30).passed()
-  expect "{let_go(points, 40).torque}" == "fail at sample 4: too high"
-}
-
 test "a release hides just the faults that the README says" {
   (more, hides) = each((0, true), (1, false))
   expect let_go([(610, 2000), (630 + more, 500)]).passed() == hides
@@ -505,7 +499,7 @@ fn after_span(points: List<(Int, Int)>, release: Int? = none) -> Report {
 
 test "a bolt that went above the largest final torque fails, though it came back" {
   overloaded: List<(Int, Int)> = [(650, 5100), (660, 4800), (690, 0)]
-  expect "{let_go(overloaded, each(30, none)).torque}" == "fail at sample 4: too high"
+  expect "{let_go(overloaded, each(30, 40, none)).torque}" == "fail at sample 4: too high"
   expect let_go(overloaded).shut_off_sample == 5
 }
 
