@@ -522,3 +522,39 @@ test "an angle before the threshold sample or after shut-off isn't held to the l
   expect judge_points([(900, 0)] + tightening).passed()
   expect after_span([(700, 4600), (730, 0)], 30).passed()
 }
+
+test "a bolt that was undone past the span and tightened again fails as torque lost" {
+  release: Int? = each(none, 30)
+  report = let_go([(420, each(999, 0)), (600, 4000)], release)
+  expect "{report.torque}" == "fail at sample 4: torque lost"
+  expect report.angle == :passed and report.gradient == :passed
+  expect let_go([(420, 1000), (600, 4000)], release).passed()
+}
+
+test "torque can be lost at the first sample past the span, but not at the span's end" {
+  report = judge_points([(0, 1000), (100, 1600), (101, 1606), (401, 0), (600, 4600)])
+  expect "{report.torque}" == "fail at sample 3: torque lost"
+  expect judge_points([(0, 1000), (100, 1600), (400, 0), (600, 4600)]).torque == :passed
+}
+
+test "lost torque is named at its first sample, even if that's back before the span's end" {
+  expect "{let_go([(each(420, 50), 0), (420, 0), (600, 4000)]).torque}"
+    == "fail at sample 4: torque lost"
+}
+
+test "torque can be lost at shut-off, if the smallest final torque is below the threshold" {
+  windows = Spec { ..head_bolt, final_torque: Limits { min: 0, max: 5000 } }
+  expect "{judge_points(tightening + [(610, 999)], windows).torque}"
+    == "fail at sample 4: torque lost"
+}
+
+test "too much or too little torque is named before lost torque" {
+  expect "{let_go([(420, 0), (600, 5001)]).torque}" == "fail at sample 5: too high"
+  expect "{let_go([(420, 0), (600, 3999)]).torque}" == "fail at sample 4: too low"
+}
+
+test "a dip before the span isn't lost torque, even after a run-down from past the span" {
+  dipped = [(0, 1000), (5, 990), (100, 1600), (400, 3400), (600, 4600)]
+  expect judge_points(dipped).passed()
+  expect judge_points([(900, 0)] + dipped).passed()
+}
