@@ -74,6 +74,27 @@ spec fn is_never_overloaded(curve: [Sample], windows: Spec) -> Bool {
   every sample in curve { sample.torque <= windows.final_torque.max }
 }
 
+// A bolt that came loose once it had been past the span isn't let through, however it was tightened
+// again before shut-off.
+pub fn judge_loosening(curve: [Sample], windows: Spec) -> Report {
+  claim if succeeds and result.passed() {
+    result.threshold_sample is some(snug)
+      and result.shut_off_sample is some(stop)
+      and stays_snug(curve, windows, snug, stop)
+  }
+
+  judge(curve, windows)
+}
+
+// Whether the torque keeps to the threshold or above, from any sample past the span up to `stop`.
+spec fn stays_snug(curve: [Sample], windows: Spec, snug: Int, stop: Int) -> Bool {
+  0 <= snug <= stop < curve.size and every past in snug..=stop {
+    if curve[past].angle > curve[snug].angle + windows.gradient.span.max {
+      every at in past..=stop { curve[at].torque >= windows.threshold_torque }
+    }
+  }
+}
+
 // Final torque and final angle are read at the same sample, and no later sample has more torque.
 pub fn judge_at_shut_off(curve: [Sample], windows: Spec) -> Report {
   claim if succeeds { (result.shut_off_sample is none) == (curve.size == 0) }
