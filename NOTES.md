@@ -26,10 +26,12 @@
 10. With a chord, a bolt that never turns back, leaves no gap, keeps to the band and turns through
     the whole span never fails the gradient.
 11. A spec with no release gets the verdicts that it got before there were releases: its whole curve
-    is judged, and shut-off is the last sample. Rule 13 outranks this.
+    is judged, and shut-off is the last sample. Rules 13 and 14 outrank this.
 12. Final torque and final angle are read at the same sample, and no later sample has more torque.
 13. A joint never passes if any sample is above the largest final torque, or if its counted angle was
     past the largest final angle, up to shut-off.
+14. A joint never passes if its torque was below the threshold once it had been past the span, up to
+    shut-off.
 
 ## Other rules
 - The span is a stretch of counted angle, with both ends included.

@@ -79,6 +79,14 @@ angles aren't judged.
 inside it. With no chord, two samples in it at different angles are enough, however little of it they
 cover.
 
+**Torque is lost** if a sample is below the threshold torque once the bolt has been past the span. That
+counts from the first sample after the threshold sample that's past the span, up to shut-off, and it
+fails a torque window that would otherwise pass. It catches a bolt that was undone and tightened
+again, but it has limits:
+- A smaller drop isn't caught by this. A head bolt can fall from 46 Nm to 10, be tightened again and pass.
+- A pause that lets the torque fall below the threshold fails, as between two stages of a tightening.
+- It says nothing until the bolt has been past the span, so nothing at all of one that stops inside it.
+
 **The gradient** is never interpolated or rounded. With no chord, it's taken from each sample to the
 next, where both are in the span. Torque that changes at a standing angle is then outside any band,
 and noise decides the gradient of a finely sampled curve, so give such a curve a chord.
@@ -97,6 +105,7 @@ sample count. Any other step may go back. A chord changes none of this, however 
 |-|-|-|
 | `:too_high` | torque, angle | The first that's above the window, whatever the reading at shut-off |
 | `:too_low` | torque, angle | The first of those that stay below the window to the end, or the last sample if the curve never got up to it |
+| `:torque_lost` | torque | The torque is neither too high nor too low, but was lost. It names the first such sample |
 | `:turned_back`, `:too_low`, `:too_high`, `:gap` | gradient | The first that ends a step or a gradient which breaks a rule above. If it breaks several, the reasons come in this order. With a chord, the bad gradient that starts latest decides between too low and too high, and its start is `measured_from` |
 | `:no_gradient` | gradient | No rule is broken, but the span has no two samples at different angles, or with a chord, two chords apart. It names the first sample past the span, or else the last |
 | `:threshold_not_reached` | angle, gradient | The last sample |
@@ -217,6 +226,7 @@ These hold for every curve and every spec, over the whole range of an Int.
 - The torque and the angle were within their limits at shut-off.
 - No sample is above the largest final torque. Up to shut-off, the counted angle was never past the
   largest final angle.
+- Once the bolt had been past the span, its torque was never below the threshold, up to shut-off.
 - The bolt turned forward between two samples in the span.
 - Up to shut-off, the gradient between any two samples in the span is in the band, unless they're
   closer than a chord.
@@ -228,7 +238,7 @@ These hold for every curve and every spec, over the whole range of an Int.
 **A good bolt passes,** if its spec makes sense. Here a good bolt never turns back after the threshold,
 until the tool lets go, and each gradient that's taken in the span is in the band.
 - With no chord and no release, it passes if it ends within both final limits, was never above the
-  largest final torque, and turned between two samples in the span.
+  largest final torque, never lost its torque, and turned between two samples in the span.
 - With a release and no chord, that bolt still passes when the tool's letting go is recorded, given two
   things. It shuts off at its most torque, and has less afterwards. And from shut-off on, its angle
   stays past the span, and within the release of its largest angle.
@@ -253,8 +263,8 @@ is proved with a stand-in for your lookup, which may give any answer, or fail wi
 **What the proofs don't say.** They stop at the samples and the spec that you hand over.
 - A pass doesn't say that the bolt was left tight. With a release, a bolt that strips or is backed off
   can be taken for the tool letting go.
-- A pass doesn't say that the samples cover the span. A drop in torque before the span's first sample,
-  or after its last, isn't seen.
+- A pass doesn't say that the samples cover the span. A drop in torque before the span's first sample
+  isn't seen. Nor is one after its last that's made up by shut-off, unless it goes below the threshold.
 - Nothing says that the units are right, or that your lookup finds the right spec, finishes or doesn't
   panic.
 

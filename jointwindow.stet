@@ -33,6 +33,7 @@ pub table Reason        | description: Str {
   threshold_not_reached | "threshold torque not reached"
   empty_curve           | "the curve has no samples"
   gap                   | "gap in the span"
+  torque_lost           | "torque lost"
 }
 
 // `sample` is where the window was left. It's none only if the curve has no samples to name.
@@ -189,7 +190,7 @@ pub fn judge(curve: [Sample], windows: Spec) -> Report fails SpecError {
   cut = curve[..shut_off + 1]
   band = windows.gradient
   var report = Report {
-    torque: judge_torque(cut, windows.final_torque),
+    torque: judge_snug_torque(cut, start, windows),
     angle: judge_angle(cut, start, windows.final_angle),
     gradient: judge_gradient(cut, start, band),
     threshold_sample: start,
@@ -284,9 +285,31 @@ fn failed_at(sample: Size, reason: Reason) -> Verdict { :failed(Failure { reason
 fn judge_torque(curve: [Sample], limits: Limits) -> Verdict {
   require not curve.is_empty()
 
-  claim is_final_verdict(result, curve.map(sample => sample.torque), 0, limits)
+  claim is_final_verdict(result, torques_of(curve), 0, limits)
 
   judge_final(curve, 0, limits, sample => sample.torque)
+}
+
+// Judges the torque of a bolt that reached the threshold. Once it has been past the span, it
+// mustn't fall below the threshold again.
+fn judge_snug_torque(curve: [Sample], start: Size, windows: Spec) -> Verdict {
+  require start < curve.size
+
+  claim is_snug_torque_verdict(result, curve, start, windows)
+
+  verdict = judge_torque(curve, windows.final_torque)
+  if verdict is not :passed { return verdict }
+
+  var past = start + 1
+  while past < curve.size and turn(curve[start], curve[past]) <= windows.gradient.span.max {
+    past += 1
+  }
+
+  for at in past..curve.size {
+    if curve[at].torque < windows.threshold_torque { return failed_at(at, :torque_lost) }
+  }
+
+  :passed
 }
 
 fn judge_angle(curve: [Sample], start: Size, limits: Limits) -> Verdict {
@@ -529,22 +552,23 @@ internal spec fn is_report_of(report: Report, curve: [Sample], windows: Spec) ->
   shut_off = report.shut_off_sample else return false
   if shut_off >= curve.size { return false }
   cut = curve[..shut_off + 1]
-  is_final_verdict(report.torque, cut.map(sample => sample.torque), 0, windows.final_torque)
-    and if report.threshold_sample is some(start) {
-      is_threshold_sample(curve, start, windows.threshold_torque)
-        and is_shut_off(curve, start, windows, shut_off)
-        and is_final_verdict(report.angle, counted_angles(cut, start), start, windows.final_angle)
-        and if is_cut_overruled(report, curve, cut, start, windows.gradient) {
-          is_gradient_verdict(report.gradient, curve, start, windows.gradient)
-        } else {
-          is_gradient_verdict(report.gradient, cut, start, windows.gradient)
-        }
-    } else {
-      (every sample in curve { sample.torque < windows.threshold_torque })
-        and shut_off == curve.size - 1
-        and is_failure(report.angle, :threshold_not_reached, curve.size - 1)
-        and is_failure(report.gradient, :threshold_not_reached, curve.size - 1)
-    }
+  if report.threshold_sample is some(start) {
+    is_threshold_sample(curve, start, windows.threshold_torque)
+      and is_shut_off(curve, start, windows, shut_off)
+      and is_snug_torque_verdict(report.torque, cut, start, windows)
+      and is_final_verdict(report.angle, counted_angles(cut, start), start, windows.final_angle)
+      and if is_cut_overruled(report, curve, cut, start, windows.gradient) {
+        is_gradient_verdict(report.gradient, curve, start, windows.gradient)
+      } else {
+        is_gradient_verdict(report.gradient, cut, start, windows.gradient)
+      }
+  } else {
+    (every sample in curve { sample.torque < windows.threshold_torque })
+      and shut_off == curve.size - 1
+      and is_final_verdict(report.torque, torques_of(curve), 0, windows.final_torque)
+      and is_failure(report.angle, :threshold_not_reached, curve.size - 1)
+      and is_failure(report.gradient, :threshold_not_reached, curve.size - 1)
+  }
 }
 
 spec fn is_shut_off(curve: [Sample], start: Int, windows: Spec, at: Int) -> Bool {
@@ -619,6 +643,8 @@ spec fn is_threshold_sample(curve: [Sample], at: Int, threshold: Int) -> Bool {
     and every i in 0..at { curve[i].torque < threshold }
 }
 
+spec fn torques_of(curve: [Sample]) -> [Int] { curve.map(sample => sample.torque) }
+
 spec fn counted_angles(curve: [Sample], start: Int) -> [Int] {
   origin = curve.get(start) else return []
   curve.map(sample => sample.angle - origin.angle)
@@ -639,6 +665,36 @@ spec fn is_final_verdict(verdict: Verdict, readings: [Int], start: Int, limits: 
         or (at == last and every i in start..last { readings[i] < limits.min }))
     else => false
   }
+}
+
+// What the torque window has to say, when the sample at `start` reached the threshold.
+spec fn is_snug_torque_verdict(
+  verdict: Verdict,
+  curve: [Sample],
+  start: Int,
+  windows: Spec,
+) -> Bool {
+  if verdict is :failed(failure) and failure.reason is :torque_lost {
+    is_final_verdict(:passed, torques_of(curve), 0, windows.final_torque)
+      and failure.measured_from is none
+      and failure.sample is some(at)
+      and is_torque_lost(curve, start, windows, at)
+      and every i in 0..at { not is_torque_lost(curve, start, windows, i) }
+  } else {
+    is_final_verdict(verdict, torques_of(curve), 0, windows.final_torque)
+      and if verdict is :passed {
+        every i in 0..curve.size { not is_torque_lost(curve, start, windows, i) }
+      }
+  }
+}
+
+// Whether sample `at` is below the threshold, and the bolt has been past the span by then.
+spec fn is_torque_lost(curve: [Sample], start: Int, windows: Spec, at: Int) -> Bool {
+  0 <= start < at < curve.size
+    and curve[at].torque < windows.threshold_torque
+    and any i in start + 1..=at {
+      curve[i].angle - curve[start].angle > windows.gradient.span.max
+    }
 }
 
 // What the gradient window has to say, when angle is counted from the sample at `start`.

@@ -356,6 +356,7 @@ test "every reason prints in its own words" (sample: Size) {
       :threshold_not_reached => "threshold torque not reached"
       :empty_curve => "the curve has no samples"
       :gap => "gap in the span"
+      :torque_lost => "torque lost"
     }
 
     expect "{failure(reason, sample)}" == "fail at sample {sample}: {words}"

@@ -101,7 +101,9 @@ pub fn judge_at_shut_off(curve: [Sample], windows: Spec) -> Report {
   claim if succeeds and result.shut_off_sample is some(stop) {
     stop < curve.size
       and (result.torque is :passed)
-        == (curve[stop].torque >= windows.final_torque.min and is_never_overloaded(curve, windows))
+        == (curve[stop].torque >= windows.final_torque.min
+          and is_never_overloaded(curve, windows)
+          and if result.threshold_sample is some(snug) { stays_snug(curve, windows, snug, stop) })
       and (result.angle is :passed)
         == (result.threshold_sample is some(snug)
           and is_turned_within(curve, snug, stop, windows.final_angle)
@@ -152,7 +154,10 @@ pub fn judge_released_bolt(curve: [Sample], windows: Spec, snug: Size, stop: Siz
     succeeds
       and result.shut_off_sample == stop
       and if windows.gradient.chord is none {
-        if is_good_bolt(curve[..stop + 1], windows, snug) { result.passed() }
+        if is_good_bolt(curve[..stop + 1], windows, snug)
+            and stays_snug(curve, windows, snug, stop) {
+          result.passed()
+        }
       }
   }
 
@@ -161,12 +166,13 @@ pub fn judge_released_bolt(curve: [Sample], windows: Spec, snug: Size, stop: Siz
 }
 
 // A good bolt isn't scrapped, whatever it did before it was snug, and however its torque rose or
-// fell outside the span, so long as it was never overloaded.
+// fell outside the span, so long as it was never overloaded and never came loose.
 pub fn judge_good_bolt(curve: [Sample], windows: Spec, snug: Size) -> Report {
   spec is_good = is_good_bolt(curve, windows, snug)
 
   claim if is_good
       and is_never_overloaded(curve, windows)
+      and stays_snug(curve, windows, snug, curve.size - 1)
       and windows.gradient.chord is none
       and windows.release is none
       and jointwindow.is_sound(windows) {

@@ -558,3 +558,8 @@ test "a dip before the span isn't lost torque, even after a run-down from past t
   expect judge_points(dipped).passed()
   expect judge_points([(900, 0)] + dipped).passed()
 }
+
+test "a pause past the span fails if it lets the torque fall below the threshold" {
+  (fallen, passes) = each((1000, true), (999, false))
+  expect after_span([(500, 4000), (500, fallen), (500, 4000), (600, 4600)]).passed() == passes
+}
