@@ -461,14 +461,15 @@ test "with a chord, an early shut-off doesn't fail a gradient that's good throug
 }
 
 test "200 good bolts that are recorded as the tool lets go all pass with a release" (seed: Int) {
+  windows = with_chord(50, each(head_bolt, with_span(100, 550), with_span(100, 700)))
   var rng = random.new(seed)
   for _ in 0..200 {
     var points = List.filled_by(121, i => (5 * i, 1000 + 30 * i + rng.below(21) - 10))
     moved = rng.below(61) - 30
     for i in 1..=10 { points.push((600 + moved * i / 10, 4600 - 460 * i)) }
-    expect not judge_points(points, with_chord(50)).passed()
+    expect not judge_points(points, windows).passed()
 
-    report = judge_points(points, with_release(30, with_chord(50)))
+    report = judge_points(points, with_release(30, windows))
     expect report.passed() and report.shut_off_sample == 120
   }
 }
@@ -562,4 +563,28 @@ test "a dip before the span isn't lost torque, even after a run-down from past t
 test "a pause past the span fails if it lets the torque fall below the threshold" {
   (fallen, passes) = each((1000, true), (999, false))
   expect after_span([(500, 4000), (500, fallen), (500, 4000), (600, 4600)]).passed() == passes
+}
+
+// The tool lets go in this span.
+const whole_span = with_release(30, with_span(100, 700))
+
+test "the tool may spring back in the span by the release, and no further" {
+  within = judge_points(tightening + [(570, 0)], whole_span)
+  expect within.passed() and within.shut_off_sample == 3
+
+  beyond = judge_points(tightening + [(569, 0)], whole_span)
+  expect "{beyond.torque}" == "fail at sample 4: too low"
+  expect "{beyond.gradient}" == "fail at sample 4: turned back"
+}
+
+test "a release doesn't excuse turning back in the span before shut-off" {
+  report = judge_points(tightening[..3] + [(399, 3394), (600, 4600), (595, 0)], whole_span)
+  expect "{report.gradient}" == "fail at sample 3: turned back"
+}
+
+const every_five_degrees = List.filled_by(13, i => (50 * i, 1000 + 300 * i))
+
+test "with a chord, the torque may fall away in the span" {
+  report = judge_points(every_five_degrees + [(605, 0)], with_chord(50, whole_span))
+  expect report.passed() and report.shut_off_sample == 12
 }
