@@ -137,6 +137,16 @@ pub fn judge_at_shut_off(curve: [Sample], windows: Spec) -> Report {
   judge(curve, windows)
 }
 
+// Nothing after shut-off is judged. A station gets the same report if it cuts the curve there by
+// hand, and states no release.
+pub fn judge_as_if_cut(curve: [Sample], windows: Spec) -> Bool {
+  claim if jointwindow.is_sound(windows) { succeeds and result }
+
+  report = judge(curve, windows)
+  stop = report.shut_off_sample else return curve.is_empty()
+  report == judge(curve[..stop + 1], Spec { ..windows, release: none })
+}
+
 // A good bolt isn't scrapped for being recorded as the tool lets go, at sample `stop`, so long as
 // that's past the span and within the release.
 pub fn judge_released_bolt(curve: [Sample], windows: Spec, snug: Size, stop: Size) -> Report {

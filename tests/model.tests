@@ -107,34 +107,6 @@ fn cut_by_hand(curve: [Sample], windows: Spec) -> Report {
   jointwindow.judge(curve[..model_shut_off(curve, windows) + 1], Spec { ..windows, release: none })
 }
 
-// The rule in NOTES.md that cutting by hand would break, if any.
-fn broken_rule(curve: [Sample], windows: Spec) -> Int? {
-  cut = cut_by_hand(curve, windows)
-  start = try cut.threshold_sample
-  band = windows.gradient
-  counted = curve[start..].map(sample => {
-    Sample { ..sample, angle: sample.angle - curve[start].angle }
-  })
-
-  steps = List.filled_by(counted.size - 1, i => (counted[i].angle, counted[i + 1].angle))
-  back = steps.filter(((from, to)) => to < from)
-  if cut.passed() and back.any(((from, to)) => from >= band.span.min and to <= band.span.max) {
-    return 8
-  }
-
-  if band.chord is none { return none }
-  dropped = counted[model_shut_off(curve, windows) + 1 - start..]
-  if cut.passed() and dropped.any(sample => band.span.min <= sample.angle <= band.span.max) {
-    return 9
-  }
-
-  is_good = back.is_empty()
-    and counted.any(sample => sample.angle >= band.span.max)
-    and model(counted, band) is :passed
-
-  if is_good and cut.gradient is not :passed { 10 } else { none }
-}
-
 // A run-down, a tightening that may have a spike in it or be missing, and the tool letting go.
 fn random_recording(edit rng: random.Rng) -> List<Sample> {
   var curve = List<Sample>()
@@ -156,33 +128,38 @@ fn random_released_spec(edit rng: random.Rng) -> Spec {
   Spec { ..windows, release: if rng.below(2) == 0 { rng.below(4) } else { rng.below(40) } }
 }
 
-test "a release gives what cutting by hand does, unless that breaks a rule" (seed: Int) {
+test "a release gives what cutting by hand does" (seed: Int) {
   var rng = random.new(seed)
   for _ in 0..100 {
     curve = random_recording(edit rng)
     windows = random_released_spec(edit rng)
-    var expected = cut_by_hand(curve, windows)
-    if broken_rule(curve, windows) is not none {
-      expected.gradient = jointwindow.judge(curve, Spec { ..windows, release: none }).gradient
-    }
-
-    expect jointwindow.judge(curve, windows) == expected
+    expect jointwindow.judge(curve, windows) == cut_by_hand(curve, windows)
   }
 }
 
-test "the random recordings pass and fail by a cut, and meet each rule that outranks it" {
+test "the random recordings pass and fail by a cut, which can change the gradient either way" {
   var rng = random.new(1), seen = Set<Text>()
   for _ in 0..5000 {
     curve = random_recording(edit rng)
     windows = random_released_spec(edit rng)
-    if model_shut_off(curve, windows) == curve.size - 1 {
+    cut = cut_by_hand(curve, windows)
+    whole = jointwindow.judge(curve, Spec { ..windows, release: none })
+    if cut.shut_off_sample == whole.shut_off_sample {
       seen.add("uncut")
-    } else if broken_rule(curve, windows) is some(rule) {
-      seen.add("rule {rule}")
+    } else if cut.passed() {
+      seen.add(if whole.gradient is :passed { "passed" } else { "passed, and let go in the span" })
+    } else if whole.gradient is :passed and cut.gradient is not :passed {
+      seen.add("failed, and cut short of a gradient")
     } else {
-      seen.add(if cut_by_hand(curve, windows).passed() { "passed" } else { "failed" })
+      seen.add("failed")
     }
   }
 
-  expect seen == Set<Text>.of(["uncut", "passed", "failed", "rule 8", "rule 9", "rule 10"])
+  expect seen == Set<Text>.of([
+    "uncut",
+    "passed",
+    "passed, and let go in the span",
+    "failed",
+    "failed, and cut short of a gradient",
+  ])
 }
