@@ -1,14 +1,7 @@
 # Notes
 
 ## Open questions about the spec
-1. **Should rules 8, 9 and 10 stop at shut-off?** They don't. With a release, a joint is to be judged
-   as if its curve had been cut after shut-off, but these rules cover the whole curve, and the
-   release's ticket doesn't name them. So where the cut would break one, the gradient is judged on
-   the whole curve. It matters when the tool lets go in the span: a good bolt that springs back there
-   still fails, and with a chord, so does one whose torque falls away there. With a span of 400 to 900
-   and a release of 30, README.md's head bolt fails (0, 1000) (400, 3400) (600, 4600) (595, 0) as
-   "turned back". The alternative is always to cut, which passes that bolt, and also one that's backed
-   off in the span by up to the release.
+None.
 
 ## Rules that must always hold
 1. A joint passes only when every window passes.
@@ -20,11 +13,11 @@
 6. The spec lookup can't change the curve or the specs. A web page is the one exception.
 7. A gradient is only taken between two samples in the span.
 8. A joint never passes if, after the threshold sample, its bolt turned back from or to a sample in
-   the span, or from past the span to before it.
-9. In a joint that passes with a chord, no sample in the span goes unjudged: each is one end of a
-   gradient that was taken and is in the band.
+   the span, or from past the span to before it, up to shut-off.
+9. In a joint that passes with a chord, no sample in the span goes unjudged, up to shut-off: each is
+   one end of a gradient that was taken and is in the band.
 10. With a chord, a bolt that never turns back, leaves no gap, keeps to the band and turns through
-    the whole span never fails the gradient.
+    the whole span, all up to shut-off, never fails the gradient.
 11. A spec with no release gets the verdicts that it got before there were releases: its whole curve
     is judged, and shut-off is the last sample. Rules 13 and 14 outrank this.
 12. Final torque and final angle are read at the same sample, and no later sample has more torque.
@@ -32,11 +25,12 @@
     past the largest final angle, up to shut-off.
 14. A joint never passes if its torque was below the threshold once it had been past the span, up to
     shut-off.
+15. With a release, the verdicts are those of the curve cut just after shut-off, with no release.
 
 ## Other rules
 - The span is a stretch of counted angle, with both ends included.
-- Springing back into the span fails the joint, even after shut-off. With no chord, so does torque that
-  changes at a standing angle in it, up to shut-off.
+- Up to shut-off, springing back into the span fails the joint. With no chord, so does torque that
+  changes at a standing angle in it.
 - The span may end past the final angle, and a curve may end inside the span.
 - With no chord, two samples in the span at different angles are enough. With one, the span needs two
   samples that are at least two chords apart.

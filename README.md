@@ -67,8 +67,7 @@ may still fail every bolt.
 
 ## How the windows are judged
 **Shut-off** is the last sample, so end the curve before the tool lets go, or else state a
-[release](#a-release). With one, the rest of this section is about the curve up to shut-off, apart from
-the three cases given there.
+[release](#a-release). With one, the rest of this section is about the curve up to shut-off.
 
 **Torque and angle** have to be within their limits at shut-off, and never above them before it. So a
 bolt that peaks at 51 Nm and shuts off at 45 fails a limit of 50, and so does one that reads 51 for a
@@ -177,14 +176,7 @@ Take the largest angle from the threshold sample on. The **tail** is the longest
 curve's end that are each no more than the release behind that angle. **Shut-off** is the sample in the
 tail with the most torque, or the last of them in a tie. It's the last sample if the tail is empty or
 the threshold is never reached. The joint is judged as if the curve had been cut just after shut-off.
-
-**A release doesn't excuse what happens in the span.** The gradient is judged on the whole curve, as
-with no release, in three cases:
-- The joint would pass, but after shut-off the bolt turned back from or to a sample in the span, or
-  over the whole span.
-- The joint would pass with a chord, but a sample after shut-off is in the span.
-- With a chord, the bolt never turned back, turned through the whole span, and passes the gradient on
-  the whole curve. An early shut-off then can't fail it for having no gradient.
+Nothing after it is judged, so the tool may let go in the span.
 
 A million samples take at most about 60 ms, whatever the release.
 
@@ -194,14 +186,12 @@ A million samples take at most about 60 ms, whatever the release.
   back by 3 needs 30.
 - If it's too short, a sample on the way down is taken for shut-off. That usually fails a good bolt as
   too low.
-- End the span more than the release before the smallest final angle, as the head bolt's does. If the
-  tool lets go in the span, a good bolt fails for springing back, or with a chord, for its falling
-  torque. A station with such a spec still has to cut its curves by hand.
 
 **A release hides whatever it can't tell from the tool letting go.** With the release above:
 - A head bolt whose thread strips or whose shank breaks passes, if it was within its windows at its
   peak and the tool stops within 3 degrees of there.
-- So does one that's backed off by up to 3 degrees, even if it's left loose or tightened again to less.
+- So does one that's backed off by up to 3 degrees, in the span or outside it, even if it's left loose
+  or tightened again to less.
 - One that shuts off at 70 degrees can turn on to 73, past its largest final angle, and pass.
 
 It can also fail a bolt that passes without it, since the angle is read at the most torque in the
@@ -218,7 +208,8 @@ These hold for every curve and every spec, over the whole range of an Int.
   threshold fails.
 - Shut-off is the sample described above, and final torque and final angle are both read there. No
   later sample has more torque, or an angle that differs from shut-off's by more than the release.
-- With no release, shut-off is the last sample, and the whole curve is judged.
+- With no release, shut-off is the last sample, and the whole curve is judged. With one, the report is
+  that of the curve cut just after shut-off, with no release.
 - A gradient that's called too low or too high really is outside the band, between two samples in the
   span. With a chord, the failure names both, and they're a chord or more apart.
 
@@ -230,10 +221,10 @@ These hold for every curve and every spec, over the whole range of an Int.
 - The bolt turned forward between two samples in the span.
 - Up to shut-off, the gradient between any two samples in the span is in the band, unless they're
   closer than a chord.
-- After the threshold sample, the bolt never turned back in the span, into it, out of it or over it,
-  even after shut-off.
-- With a chord, there's no gap up to shut-off. Every sample in the span, even after shut-off, is one end
-  of a gradient over a chord or more that's in the band.
+- From the threshold sample to shut-off, the bolt never turned back in the span, into it, out of it or
+  over it.
+- With a chord, there's no gap up to shut-off. Every sample in the span until then is one end of a
+  gradient over a chord or more that's in the band.
 
 **A good bolt passes,** if its spec makes sense. Here a good bolt never turns back after the threshold,
 until the tool lets go, and each gradient that's taken in the span is in the band.
@@ -241,9 +232,9 @@ until the tool lets go, and each gradient that's taken in the span is in the ban
   largest final torque, never lost its torque, and turned between two samples in the span.
 - With a release and no chord, that bolt still passes when the tool's letting go is recorded, given two
   things. It shuts off at its most torque, and has less afterwards. And from shut-off on, its angle
-  stays past the span, and within the release of its largest angle.
-- With a chord, it passes the gradient if it leaves no gap, turns through the whole span and doesn't
-  spring back. With no release, turning as far as the largest final angle is enough.
+  stays within the release of its largest angle.
+- With a chord, it passes the gradient if by shut-off it has left no gap, and has turned through the
+  whole span or as far as the largest final angle.
 
 **A spec is refused exactly when it makes no sense,** and for its first fault in the order of
 `SpecError`.

@@ -188,25 +188,13 @@ pub fn judge(curve: [Sample], windows: Spec) -> Report fails SpecError {
 
   shut_off = find_shut_off(curve, start, windows)
   cut = curve[..shut_off + 1]
-  band = windows.gradient
-  var report = Report {
+  Report {
     torque: judge_snug_torque(cut, start, windows),
     angle: judge_angle(cut, start, windows.final_angle),
-    gradient: judge_gradient(cut, start, band),
+    gradient: judge_gradient(cut, start, windows.gradient),
     threshold_sample: start,
     shut_off_sample: shut_off,
   }
-
-  if cut.size == curve.size { return report }
-
-  // Rules 8 to 10 in NOTES.md are about the whole curve, and the cut mustn't break them.
-  if report.passed() and cut_hides_span(curve, start, shut_off, band) {
-    report.gradient = judge_gradient(curve, start, band)
-  } else if report.gradient is not :passed and is_good_through_span(curve, start, band) {
-    report.gradient = :passed
-  }
-
-  report
 }
 
 // Finds the last sample with the most torque in the tail, which is the run at the curve's end
@@ -240,44 +228,6 @@ fn find_shut_off(curve: [Sample], start: Size, windows: Spec) -> Size {
   }
 
   shut_off
-}
-
-// Whether the bolt turns back through any of the span after shut-off, or with a chord, has a sample
-// in it that would go unjudged.
-fn cut_hides_span(curve: [Sample], start: Size, shut_off: Size, band: GradientBand) -> Bool {
-  require start <= shut_off < curve.size and band.span.min <= band.span.max
-
-  claim result == any at in shut_off + 1..curve.size { must_be_judged(curve, start, band, at) }
-
-  origin = curve[start]
-  for at in shut_off + 1..curve.size {
-    from = curve[at - 1]
-    to = curve[at]
-    if to.angle < from.angle and overlap(band.span, origin, to, from) >= 0 { return true }
-    if band.chord is not none and band.span.has(turn(origin, to)) { return true }
-  }
-
-  false
-}
-
-// Whether the band has a chord, and the bolt turns through the whole span, never turns back and
-// passes the gradient.
-fn is_good_through_span(curve: [Sample], start: Size, band: GradientBand) -> Bool {
-  require start < curve.size
-  require band.span.min <= band.span.max and band.rise.min <= band.rise.max
-  require if band.chord is some(chord) { chord >= 1 }
-
-  claim result == must_pass_gradient(curve, start, band)
-
-  if band.chord is none or turn(curve[start], curve[curve.size - 1]) < band.span.max {
-    return false
-  }
-
-  for at in start + 1..curve.size {
-    if curve[at].angle < curve[at - 1].angle { return false }
-  }
-
-  judge_gradient(curve, start, band) is :passed
 }
 
 fn failed_at(sample: Size, reason: Reason) -> Verdict { :failed(Failure { reason, sample }) }
@@ -557,11 +507,7 @@ internal spec fn is_report_of(report: Report, curve: [Sample], windows: Spec) ->
       and is_shut_off(curve, start, windows, shut_off)
       and is_snug_torque_verdict(report.torque, cut, start, windows)
       and is_final_verdict(report.angle, counted_angles(cut, start), start, windows.final_angle)
-      and if is_cut_overruled(report, curve, cut, start, windows.gradient) {
-        is_gradient_verdict(report.gradient, curve, start, windows.gradient)
-      } else {
-        is_gradient_verdict(report.gradient, cut, start, windows.gradient)
-      }
+      and is_gradient_verdict(report.gradient, cut, start, windows.gradient)
   } else {
     (every sample in curve { sample.torque < windows.threshold_torque })
       and shut_off == curve.size - 1
@@ -593,41 +539,6 @@ spec fn outranks(curve: [Sample], at: Int, other: Int) -> Bool {
     and 0 <= other < curve.size
     and (curve[at].torque > curve[other].torque
       or (curve[at].torque == curve[other].torque and at >= other))
-}
-
-// Whether judging the gradient on the cut curve could break one of rules 8 to 10 in NOTES.md.
-spec fn is_cut_overruled(
-  report: Report,
-  curve: [Sample],
-  cut: [Sample],
-  start: Int,
-  band: GradientBand,
-) -> Bool {
-  must_pass_gradient(curve, start, band)
-    or (report.torque is :passed
-      and report.angle is :passed
-      and keeps_to_band(cut, start, band, cut.size)
-      and has_gradient(cut, start, band)
-      and any at in cut.size..curve.size { must_be_judged(curve, start, band, at) })
-}
-
-// Whether rule 8 is about the step that ends at sample `at`, or rule 9 is about the sample.
-spec fn must_be_judged(curve: [Sample], start: Int, band: GradientBand, at: Int) -> Bool {
-  if not (0 <= start < at < curve.size) { return false }
-  from = curve[at - 1].angle - curve[start].angle
-  to = curve[at].angle - curve[start].angle
-  (to < from and from >= band.span.min and to <= band.span.max)
-    or (band.chord is not none and is_in_span(curve, start, band.span, at))
-}
-
-// Whether rule 10 is about this curve.
-spec fn must_pass_gradient(curve: [Sample], start: Int, band: GradientBand) -> Bool {
-  band.chord is not none
-    and 0 <= start < curve.size
-    and curve[curve.size - 1].angle >= curve[start].angle + band.span.max
-    and (every at in start + 1..curve.size { curve[at - 1].angle <= curve[at].angle })
-    and keeps_to_band(curve, start, band, curve.size)
-    and has_gradient(curve, start, band)
 }
 
 spec fn is_failure(verdict: Verdict, reason: Reason, sample: Int?) -> Bool {

@@ -27,7 +27,7 @@ pub fn is_let_through(curve: [Sample], windows: Spec) -> Bool {
   }
 
   // Nor is one that was turned back through any angle in the span, whatever was sampled.
-  claim if succeeds and result {
+  claim if succeeds and result and windows.release is none {
     every snug in 0..curve.size {
       every at in snug + 1..curve.size {
         if is_first_snug(curve, windows, snug) and curve[at].angle < curve[at - 1].angle {
@@ -121,6 +121,19 @@ pub fn judge_at_shut_off(curve: [Sample], windows: Spec) -> Report {
     }
   }
 
+  // No bolt passes that was turned back through any angle in the span before shut-off.
+  claim if succeeds
+      and result.passed()
+      and result.threshold_sample is some(snug)
+      and result.shut_off_sample is some(stop) {
+    every at in snug + 1..=stop {
+      if curve[at].angle < curve[at - 1].angle {
+        curve[at - 1].angle < curve[snug].angle + windows.gradient.span.min
+          or curve[at].angle > curve[snug].angle + windows.gradient.span.max
+      }
+    }
+  }
+
   // With a chord, no bolt passes that turned through more than one of the span unseen.
   claim if succeeds
       and result.passed()
@@ -148,7 +161,7 @@ pub fn judge_as_if_cut(curve: [Sample], windows: Spec) -> Bool {
 }
 
 // A good bolt isn't scrapped for being recorded as the tool lets go, at sample `stop`, so long as
-// that's past the span and within the release.
+// that's within the release. It may be in the span.
 pub fn judge_released_bolt(curve: [Sample], windows: Spec, snug: Size, stop: Size) -> Report {
   require snug <= stop < curve.size
 
@@ -156,8 +169,7 @@ pub fn judge_released_bolt(curve: [Sample], windows: Spec, snug: Size, stop: Siz
   spec is_let_go = (every at in snug..stop { curve[at].torque <= curve[stop].torque })
     and (every at in stop + 1..curve.size { curve[at].torque < curve[stop].torque })
     and every at in stop..curve.size {
-      curve[at].angle > curve[snug].angle + windows.gradient.span.max
-        and every other in snug..curve.size { curve[other].angle - curve[at].angle <= release }
+      every other in snug..curve.size { curve[other].angle - curve[at].angle <= release }
     }
 
   claim if jointwindow.is_sound(windows) and is_first_snug(curve, windows, snug) and is_let_go {
@@ -209,32 +221,31 @@ spec fn is_good_bolt(curve: [Sample], windows: Spec, snug: Int) -> Bool {
 }
 
 // With a chord, a bolt that never turns back, leaves no gap, keeps to the band and turns through
-// the whole span never fails the gradient. Nor, with no release, does one that stops at the largest
-// final angle instead.
-pub fn judge_noisy_bolt(curve: [Sample], windows: Spec, snug: Size) -> Report {
+// the whole span, all up to shut-off at sample `stop`, never fails the gradient. Nor does one that
+// stops at the largest final angle instead.
+pub fn judge_noisy_bolt(curve: [Sample], windows: Spec, snug: Size, stop: Size) -> Report {
+  require stop < curve.size
+
+  spec cut = curve[..stop + 1]
   spec span = windows.gradient.span
   spec chord = windows.gradient.chord else 0
-  spec reach = if windows.release is none {
-    min(span.max, windows.final_angle.max)
-  } else {
-    span.max
-  }
-
   spec is_good = windows.gradient.chord is not none
     and jointwindow.is_sound(windows)
-    and is_first_snug(curve, windows, snug)
-    and curve[curve.size - 1].angle - curve[snug].angle >= reach
-    and (every at in snug + 1..curve.size { is_short_step(curve, span, snug, chord, at) })
-    and rises_over_chords(curve, windows, snug, chord)
+    and is_first_snug(cut, windows, snug)
+    and cut[stop].angle - cut[snug].angle >= min(span.max, windows.final_angle.max)
+    and (every at in snug + 1..cut.size { is_short_step(cut, span, snug, chord, at) })
+    and rises_over_chords(cut, windows, snug, chord)
 
-  claim if is_good { succeeds and result.gradient is :passed }
-
-  prove if is_good {
-    jointwindow.keeps_to_band(curve, snug, windows.gradient, curve.size)
+  claim if is_good {
+    succeeds and if result.shut_off_sample == stop { result.gradient is :passed }
   }
 
-  prove if is_good { jointwindow.has_gradient(curve, snug, windows.gradient) } by {
-    covers_two_chords(curve, windows.gradient, snug, chord)
+  prove if is_good {
+    jointwindow.keeps_to_band(cut, snug, windows.gradient, cut.size)
+  }
+
+  prove if is_good { jointwindow.has_gradient(cut, snug, windows.gradient) } by {
+    covers_two_chords(cut, windows.gradient, snug, chord)
   }
 
   judge(curve, windows)
@@ -302,24 +313,23 @@ spec fn is_chord_apart(
     and curve[to].angle - curve[from].angle >= chord
 }
 
-// In a joint that passes with a chord, no sample in the span goes unjudged: it's one end of a
-// gradient over a chord or more, which is in the band.
+// In a joint that passes with a chord, no sample in the span goes unjudged, up to shut-off: it's
+// one end of a gradient over a chord or more, which is in the band.
 pub fn judge_sample(curve: [Sample], windows: Spec, at: Size) -> Report {
   claim if succeeds
       and result.passed()
       and windows.gradient.chord is some(chord)
       and result.threshold_sample is some(snug)
+      and result.shut_off_sample is some(stop)
+      and at <= stop
       and is_turned_within(curve, snug, at, windows.gradient.span) {
-    ends_good_gradient(curve, windows, snug, chord, at)
+    ends_good_gradient(curve[..stop + 1], windows, snug, chord, at)
   }
 
   report = judge(curve, windows)
   spec start = report.threshold_sample else 0
   spec length = windows.gradient.chord else 0
   spec count = if report.shut_off_sample is some(stop) { stop + 1 } else { 0 }
-
-  // The gradient was judged on the whole curve, or else the sample is in the cut one.
-  proof is_far_from_an_end(curve, windows, start, length, at)
   proof is_far_from_an_end(curve[..count], windows, start, length, at)
   report
 }
@@ -415,7 +425,7 @@ spec fn is_turned_within(curve: [Sample], snug: Int, at: Int, limits: Limits) ->
 }
 
 // In a joint that passed, the gradient between any two samples in the span is in the band, however
-// far apart they are, unless they're closer than a chord. With no chord, that's up to shut-off.
+// far apart they are, up to shut-off, unless they're closer than a chord.
 // This says nothing of a step into the first of them, or out of the last.
 pub fn judge_stretch(curve: [Sample], windows: Spec, from: Size, to: Size) -> Report {
   require from < to < curve.size
@@ -427,7 +437,7 @@ pub fn judge_stretch(curve: [Sample], windows: Spec, from: Size, to: Size) -> Re
       and result.threshold_sample is some(start)
       and result.shut_off_sample is some(stop)
       and start <= from
-      and (to <= stop or band.chord is not none) {
+      and to <= stop {
     if band.span.min <= curve[from].angle - curve[start].angle <= band.span.max
         and band.span.min <= curve[to].angle - curve[start].angle <= band.span.max {
       (band.chord is some(chord) and 0 <= curve[to].angle - curve[from].angle < chord)
@@ -438,18 +448,6 @@ pub fn judge_stretch(curve: [Sample], windows: Spec, from: Size, to: Size) -> Re
   report = judge(curve, windows)
   proof stays_between(curve, from, to)
   proof steps_add_up(curve, band, from, to)
-
-  // Whichever curve was judged, it had both samples, and no step between them went back.
-  prove if report.passed()
-      and report.threshold_sample is some(start)
-      and report.shut_off_sample is some(stop)
-      and (to <= stop or band.chord is not none)
-      and is_turned_within(curve, start, from, band.span)
-      and is_turned_within(curve, start, to, band.span) {
-    jointwindow.keeps_to_band(curve, start, band, curve.size)
-      or (to <= stop and jointwindow.keeps_to_band(curve[..stop + 1], start, band, stop + 1))
-  }
-
   report
 }
 

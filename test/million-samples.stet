@@ -39,8 +39,8 @@ fn main() {
     blame = "fail at sample {last}: too low, measured from sample {last - chord}"
     time_verdict(dropped, chord, blame)
 
-    // The tool lets go in the span, so the gradient is judged again on the whole curve.
+    // The tool lets go in the span, which isn't judged.
     dropped[last].torque = 0
-    for release in [1, size] { time_verdict(dropped, chord, blame, release) }
+    for release in [1, size] { time_verdict(dropped, chord, "pass", release) }
   }
 }

@@ -426,38 +426,28 @@ test "the samples after shut-off don't count toward a gradient in the span" {
 
 const long_span = with_release(30, with_span(400, 900))
 
-test "with no chord, the tool may let go in the span if the angle doesn't go back" {
+test "with no chord, the torque may fall away in the span" {
   expect judge_points(tightening + [(600, 2300), (605, 0)], long_span).passed()
 }
 
-test "a release doesn't let a bolt pass that turned back from, to or over the span" {
-  expect "{judge_points(tightening + [(595, 0)], long_span).gradient}"
-    == "fail at sample 4: turned back"
+test "a bolt may spring back from, to or over the span after shut-off" {
+  expect judge_points(tightening + [(595, 0)], long_span).passed()
 
-  expect let_go([(401, 0)], 600).passed()
-  report = let_go([each((400, 0), (50, 0))], 600)
-  expect report.shut_off_sample == 3 and "{report.gradient}" == "fail at sample 4: turned back"
+  report = let_go([each((401, 0), (400, 0), (50, 0))], 600)
+  expect report.passed() and report.shut_off_sample == 3
 }
 
-test "with a chord, a release doesn't let a bolt pass with a sample in the span unjudged" {
+test "with a chord, a sample in the span after shut-off isn't judged" {
   begun = [(0, 1000), (450, 3700), (500, 4000), (550, 4300), (600, 4600)]
-  windows = with_chord(50, long_span)
-  expect judge_points(begun + [(601, 4590)], windows).passed()
-  expect "{judge_points(begun + [(601, 0)], windows).gradient}"
-    == "fail at sample 5: too low, measured from sample 3"
+  expect judge_points(begun + [(601, each(4590, 0))], with_chord(50, long_span)).passed()
 }
 
-test "with a chord, an early shut-off doesn't fail a gradient that's good through the whole span" {
+test "an early shut-off fails the gradient, however good the samples after it are" {
   spiked = steady_with(0, [(50, 4700)])
-  windows = with_release(600, with_chord(50))
-  report = judge_points(spiked, windows)
-  expect report.shut_off_sample == 1 and report.gradient == :passed and not report.passed()
-
-  // No rule speaks for one that stops short, turns back or has no chord.
-  too_little = "fail at sample 1: no gradient in the span"
-  expect "{judge_points(spiked[..8], windows).gradient}" == too_little
-  expect "{judge_points(spiked + [(595, 0)], windows).gradient}" == too_little
-  expect "{judge_points(spiked, with_release(600)).gradient}" == too_little
+  windows = with_release(600, each(head_bolt, with_chord(50)))
+  report = judge_points(each(spiked, copy spiked[..8], spiked + [(595, 0)]), windows)
+  expect report.shut_off_sample == 1
+  expect "{report.gradient}" == "fail at sample 1: no gradient in the span"
 }
 
 test "200 good bolts that are recorded as the tool lets go all pass with a release" (seed: Int) {
@@ -483,6 +473,7 @@ test "a release hides just the faults that the README says" {
   (more, hides) = each((0, true), (1, false))
   expect let_go([(610, 2000), (630 + more, 500)]).passed() == hides
   expect let_go([(570 - more, 0)]).passed() == hides
+  expect judge_points(tightening + [(570 - more, 0), (590, 3000)], long_span).passed() == hides
   expect let_go([(570 - more, 0), (590, 3000), (588, 0)]).passed() == hides
   expect let_go([(700, 4900), (730 + more, 4800)]).passed() == hides
 }
