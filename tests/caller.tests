@@ -579,3 +579,19 @@ test "with a chord, the torque may fall away in the span" {
   report = judge_points(every_five_degrees + [(605, 0)], with_chord(50, whole_span))
   expect report.passed() and report.shut_off_sample == 12
 }
+
+const long_release = "the release is too long for the final angle"
+
+test "a release that would hide a thread that stripped and spun a whole turn is refused" {
+  expect let_go([(1000, 300), (4200, 0)], 3600) fails SpecError(_)
+}
+
+test "four releases have to fit in the largest final angle" {
+  expect spec_answer(with_release(175)) == "accepted"
+  expect spec_answer(with_release(each(176, 3600, Int.max_value()))) == long_release
+}
+
+test "a release that's too long is refused after the older faults" {
+  expect spec_answer(with_release(176, with_chord(0)))
+    == "the gradient's chord has to be at least 1"
+}
