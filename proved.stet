@@ -74,6 +74,23 @@ spec fn is_never_overloaded(curve: [Sample], windows: Spec) -> Bool {
   every sample in curve { sample.torque <= windows.final_torque.max }
 }
 
+// No release hides a bolt that spun on or was backed right off. One that's let through never turned
+// more than a quarter past its largest final angle, or ended up that far back from shut-off.
+pub fn judge_spinning(curve: [Sample], windows: Spec) -> Report {
+  spec largest = windows.final_angle.max
+
+  claim if succeeds and result.passed() {
+    result.threshold_sample is some(snug)
+      and result.shut_off_sample is some(stop)
+      and (every at in snug..curve.size {
+        4 * (curve[at].angle - curve[snug].angle) <= 5 * largest
+      })
+      and every at in stop..curve.size { 4 * (curve[stop].angle - curve[at].angle) <= largest }
+  }
+
+  judge(curve, windows)
+}
+
 // A bolt that came loose once it had been past the span isn't let through, however it was tightened
 // again before shut-off.
 pub fn judge_loosening(curve: [Sample], windows: Spec) -> Report {
