@@ -39,8 +39,8 @@ None.
   below 0 or doesn't end after it starts. After those, it's refused if the span starts at or past the
   final angle's `max`, and then if the threshold is above the final torque's `max`. Next, it's
   refused if its chord is below 1, and then if four chords are longer than the span up to the final
-  angle's `max`. Last, it's refused if its release is below 0. The first fault is reported, in the
-  order of `SpecError`.
+  angle's `max`. Last, it's refused if its release is below 0, and then if four releases are more than
+  the final angle's `max`. The first fault is reported, in the order of `SpecError`.
 - A sample that only repeats the one before it doesn't fail the gradient.
 - The torque window is still judged when the threshold is never reached.
 - A dip below the threshold doesn't start the count of angle again.

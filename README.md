@@ -62,8 +62,8 @@ spec that makes no sense, the call fails with a `SpecError`, and the bolt gets n
 A spec makes no sense if one of its windows doesn't (NOTES.md lists the cases), if its span starts at
 or past the largest final angle, or if its threshold is above the largest final torque. A chord has to
 be at least 1, and four of them have to fit in the span, up to the largest final angle. A release has
-to be at least 0. The gradient's band isn't compared with the final torque, so a spec that's accepted
-may still fail every bolt.
+to be at least 0, and four of them have to fit in the largest final angle. The gradient's band isn't
+compared with the final torque, so a spec that's accepted may still fail every bolt.
 
 ## How the windows are judged
 **Shut-off** is the last sample, so end the curve before the tool lets go, or else state a
@@ -186,6 +186,8 @@ A million samples take at most about 60 ms, whatever the release.
   back by 3 needs 30.
 - If it's too short, a sample on the way down is taken for shut-off. That usually fails a good bolt as
   too low.
+- It can be at most a quarter of the largest final angle, which is 175 for the head bolt. That refuses a
+  wild mistake, but not every one: with 175, a bolt can strip at 70 degrees, spin to 87.5 and pass.
 
 **A release hides whatever it can't tell from the tool letting go.** With the release above:
 - A head bolt whose thread strips or whose shank breaks passes, if it was within its windows at its
@@ -218,6 +220,8 @@ These hold for every curve and every spec, over the whole range of an Int.
 - No sample is above the largest final torque. Up to shut-off, the counted angle was never past the
   largest final angle.
 - Once the bolt had been past the span, its torque was never below the threshold, up to shut-off.
+- Even after shut-off, the counted angle was never more than a quarter past the largest final angle.
+  Nor did the bolt go back from shut-off by more than a quarter of that limit.
 - The bolt turned forward between two samples in the span.
 - Up to shut-off, the gradient between any two samples in the span is in the band, unless they're
   closer than a chord.

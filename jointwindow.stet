@@ -97,6 +97,7 @@ pub type SpecError =
   | chord_too_short
   | chord_too_long
   | negative_release
+  | release_too_long
 
 SpecError is Shown {
   fn text(self) -> Text {
@@ -112,6 +113,7 @@ SpecError is Shown {
       :chord_too_short => "the gradient's chord has to be at least 1"
       :chord_too_long => "the gradient's chord is too long for its span"
       :negative_release => "the release has to be at least 0"
+      :release_too_long => "the release is too long for the final angle"
     }
   }
 }
@@ -154,7 +156,12 @@ pub fn Spec.check(self) fails SpecError {
     if 4 * i128(chord) > reach { fail :chord_too_long }
   }
 
-  if @release is some(release) and release < 0 { fail :negative_release }
+  if @release is some(release) {
+    if release < 0 { fail :negative_release }
+
+    // A longer one could take a stripped thread's spinning for the tool letting go.
+    if 4 * i128(release) > @final_angle.max { fail :release_too_long }
+  }
 }
 
 // Judges the curve by windows that the caller already has.
@@ -456,7 +463,7 @@ internal spec fn is_sound(windows: Spec) -> Bool {
     and every limits in [windows.final_torque, windows.final_angle, band.rise] {
       limits.min <= limits.max
     }
-    and (if windows.release is some(release) { release >= 0 })
+    and (if windows.release is some(release) { 0 <= 4 * release <= windows.final_angle.max })
     and if band.chord is some(chord) { chord > 0 and has_room_for(windows, 4 * chord) }
 }
 
@@ -487,6 +494,8 @@ spec fn has_fault(windows: Spec, problem: SpecError) -> Bool {
     :chord_too_short => band.chord is some(chord) and not (chord > 0)
     :chord_too_long => band.chord is some(chord) and not has_room_for(windows, 4 * chord)
     :negative_release => windows.release is some(release) and not (release >= 0)
+    :release_too_long =>
+      windows.release is some(release) and not (4 * release <= windows.final_angle.max)
   }
 }
 

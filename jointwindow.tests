@@ -326,7 +326,9 @@ test "a spec with several faults is refused for the first, until each is mended 
   expect refusal(windows) == :chord_too_long
   windows.gradient.chord = 5
   expect refusal(windows) == :negative_release
-  windows.release = 0
+  windows.release = 13
+  expect refusal(windows) == :release_too_long
+  windows.release = each(0, 12)
   expect refusal(windows) is none
 }
 
@@ -379,6 +381,7 @@ test "every spec error prints what's wrong" {
     :chord_too_short => "the gradient's chord has to be at least 1"
     :chord_too_long => "the gradient's chord is too long for its span"
     :negative_release => "the release has to be at least 0"
+    :release_too_long => "the release is too long for the final angle"
   }
 }
 

@@ -75,7 +75,7 @@ spec fn is_never_overloaded(curve: [Sample], windows: Spec) -> Bool {
 }
 
 // No release hides a bolt that spun on or was backed right off. One that's let through never turned
-// more than a quarter past its largest final angle, or ended up that far back from shut-off.
+// more than a quarter past its largest final angle, or went back that far from shut-off.
 pub fn judge_spinning(curve: [Sample], windows: Spec) -> Report {
   spec largest = windows.final_angle.max
 

@@ -12,7 +12,7 @@ fn time_verdict(curve: [Sample], chord: Int, expected: Str, release: Int? = none
   windows = Spec {
     final_torque: Limits { min: 0, max: 10 * size },
     threshold_torque: 0,
-    final_angle: span,
+    final_angle: Limits { min: 0, max: 4 * size },
     gradient: GradientBand { span, rise: Limits { min: 4, max: 8 }, per_angle: 1, chord },
     release,
   }

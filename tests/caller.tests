@@ -331,8 +331,13 @@ test "a chord hides just the faults that the README says" {
 
 fn with_release(release: Int, windows: Spec = head_bolt) -> Spec { Spec { ..windows, release } }
 
+// Raises the largest final angle just enough for the release to be accepted.
+fn with_long_release(release: Int, windows: Spec = head_bolt) -> Spec {
+  Spec { ..windows, release, final_angle: Limits { ..windows.final_angle, max: 4 * release } }
+}
+
 test "a release below 0 is refused, after the older faults" {
-  expect spec_answer(with_release(each(0, 30, Int.max_value()))) == "accepted"
+  expect spec_answer(with_release(each(0, 30))) == "accepted"
   expect spec_answer(with_release(each(-1, Int.min_value()))) == "the release has to be at least 0"
   expect spec_answer(with_release(-1, with_chord(0))) == "the gradient's chord has to be at least 1"
 }
@@ -408,9 +413,12 @@ test "an empty curve has no shut-off sample" {
 
 test "the tail is exact at the ends of an Int" {
   top = Int.max_value()
-  windows = with_release(top)
-  expect judge_points([(top, 4600), (0, 0)], windows).shut_off_sample == 0
-  expect judge_points([(top, 4600), (each(-1, Int.min_value()), 0)], windows).shut_off_sample == 1
+  windows = with_long_release(top / 4)
+  tail_end = top - top / 4
+  expect judge_points([(top, 4600), (tail_end, 0)], windows).shut_off_sample == 0
+
+  behind = each(tail_end - 1, -1, Int.min_value())
+  expect judge_points([(top, 4600), (behind, 0)], windows).shut_off_sample == 1
 }
 
 test "a bolt that stops short in the span isn't blamed for the gradient of its release" {
@@ -433,7 +441,7 @@ test "with no chord, the torque may fall away in the span" {
 test "a bolt may spring back from, to or over the span after shut-off" {
   expect judge_points(tightening + [(595, 0)], long_span).passed()
 
-  report = let_go([each((401, 0), (400, 0), (50, 0))], 600)
+  report = judge_points(tightening + [each((401, 0), (400, 0), (50, 0))], with_long_release(600))
   expect report.passed() and report.shut_off_sample == 3
 }
 
@@ -444,7 +452,7 @@ test "with a chord, a sample in the span after shut-off isn't judged" {
 
 test "an early shut-off fails the gradient, however good the samples after it are" {
   spiked = steady_with(0, [(50, 4700)])
-  windows = with_release(600, each(head_bolt, with_chord(50)))
+  windows = with_long_release(600, each(head_bolt, with_chord(50)))
   report = judge_points(each(spiked, copy spiked[..8], spiked + [(595, 0)]), windows)
   expect report.shut_off_sample == 1
   expect "{report.gradient}" == "fail at sample 1: no gradient in the span"
@@ -476,6 +484,7 @@ test "a release hides just the faults that the README says" {
   expect judge_points(tightening + [(570 - more, 0), (590, 3000)], long_span).passed() == hides
   expect let_go([(570 - more, 0), (590, 3000), (588, 0)]).passed() == hides
   expect let_go([(700, 4900), (730 + more, 4800)]).passed() == hides
+  expect let_go([(700, 4900), (875 + more, 0)], 175).passed() == hides
 }
 
 test "a bolt that yields is read at its peak, if that's in the tail" {
@@ -583,11 +592,12 @@ test "with a chord, the torque may fall away in the span" {
 const long_release = "the release is too long for the final angle"
 
 test "a release that would hide a thread that stripped and spun a whole turn is refused" {
-  expect let_go([(1000, 300), (4200, 0)], 3600) fails SpecError(_)
+  expect let_go([(1000, 300), (4200, 0)], 3600) fails SpecError.release_too_long
 }
 
 test "four releases have to fit in the largest final angle" {
   expect spec_answer(with_release(175)) == "accepted"
+  expect spec_answer(with_long_release(Int.max_value() / 4)) == "accepted"
   expect spec_answer(with_release(each(176, 3600, Int.max_value()))) == long_release
 }
 

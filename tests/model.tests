@@ -125,7 +125,8 @@ fn random_recording(edit rng: random.Rng) -> List<Sample> {
 
 fn random_released_spec(edit rng: random.Rng) -> Spec {
   windows = random_spec(edit rng)
-  Spec { ..windows, release: if rng.below(2) == 0 { rng.below(4) } else { rng.below(40) } }
+  release = if rng.below(2) == 0 { rng.below(4) } else { rng.below(40) }
+  Spec { ..windows, release, final_angle: Limits { min: 0, max: 4 * 40 } }
 }
 
 test "a release gives what cutting by hand does" (seed: Int) {
