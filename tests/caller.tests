@@ -3,6 +3,7 @@
 import jointwindow {
   Failure, GradientBand, Limits, Reason, Report, Sample, Spec, SpecError, Verdict,
 }
+import json { Json }
 import random
 
 const head_bolt = Spec {
@@ -604,4 +605,30 @@ test "four releases have to fit in the largest final angle" {
 test "a release that's too long is refused after the older faults" {
   expect spec_answer(with_release(176, with_chord(0)))
     == "the gradient's chord has to be at least 1"
+}
+
+// What a station keeps of each tightening.
+data Saved is Json { joint_id: Text, windows: Spec, report: Report }
+
+fn overshot_chord() -> Report {
+  var points = copy every_five_degrees[..9]
+  points[4] = (200, 2301)
+  judge_points(points, with_chord(50))
+}
+
+test "a caller's record that holds a report is written as JSON, and read back equal" {
+  expect judge_points(tightening).passed()
+  expect "{overshot_chord().gradient}" == "fail at sample 4: too high, measured from sample 3"
+
+  report = each(judge_points(tightening), judge_points([]), overshot_chord())
+  saved = Saved { joint_id: "head-1", windows: head_bolt, report }
+  expect json.decode<Saved>(json.encode(saved)) == saved
+}
+
+// What it keeps of one that got no verdict.
+data Unjudged is Json { joint_id: Text, problem: SpecError }
+
+test "a caller's record that holds a SpecError is written as JSON, and read back equal" {
+  saved = Unjudged { joint_id: "head-1", problem: each(SpecError.all) }
+  expect json.decode<Unjudged>(json.encode(saved)) == saved
 }
