@@ -199,6 +199,44 @@ A million samples take at most about 60 ms, whatever the release.
 It can also fail a bolt that passes without it, since the angle is read at the most torque in the
 tail. A bolt that yields is read at its peak if that's in the tail.
 
+## Saving a report
+A `Report` can be written as JSON and read back, by itself or in a record of your own. So can a
+`SpecError`, which is written as its name, such as `"unknown_joint"`.
+
+```stet
+import json { Json }
+
+data Saved is Json { joint_id: Text, report: jointwindow.Report }
+
+fn main() {
+  var curve = List.filled_by(13, i => Sample { torque: 1000 + 300 * i, angle: 50 * i })
+  curve[4].torque = 2301
+
+  saved = Saved { joint_id: "head-1", report: jointwindow.judge(curve, chorded) }
+  text = json.encode(saved)
+  Console.print(text)
+  Console.print("{json.decode<Saved>(text) == saved}")  // true
+}
+```
+
+It writes this, on one line:
+
+```json
+{
+  "joint_id": "head-1",
+  "report": {
+    "torque": "passed",
+    "angle": "passed",
+    "gradient": {"failed": {"reason": "too_high", "sample": 4, "measured_from": 3}},
+    "threshold_sample": 0,
+    "shut_off_sample": 12
+  }
+}
+```
+
+A reason has its name from the table above, and a sample that's none is left out. The joint's own
+result isn't saved: call `passed()` on the report that you read back.
+
 ## What's proved
 These hold for every curve and every spec, over the whole range of an Int.
 
@@ -253,6 +291,8 @@ until the tool lets go, and each gradient that's taken in the span is in the ban
 answer. It fails with `:unknown_joint` if there's no spec, and passes on the lookup's own failure. This
 is proved with a stand-in for your lookup, which may give any answer, or fail with one type of error.
 
+**A `Report` or a `SpecError` that's written as JSON reads back equal.**
+
 **The package's own code never panics or overflows, and always finishes.**
 
 **What the proofs don't say.** They stop at the samples and the spec that you hand over.
@@ -275,6 +315,7 @@ is proved with a stand-in for your lookup, which may give any answer, or fail wi
 - That a noisy head bolt passes with a chord, with a release or without, and the examples of what a
   chord and a release hide.
 - The printed text of each verdict and each `SpecError`.
+- What the JSON looks like, and that a record of your own which holds a report reads back equal.
 - That the examples and the calls above work from outside the package.
 
 No rule is left to a guard at run time.

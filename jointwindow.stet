@@ -9,6 +9,8 @@ must be proved
 must not panic
 must terminate
 
+import json { Json }
+
 pub data Sample { torque: Int, angle: Int }
 
 // Both ends are allowed.
@@ -46,6 +48,9 @@ pub data Failure {
 
 pub type Verdict = passed | failed(Failure)
 
+// It's saved by its parts, and not as its text.
+pub Verdict is Json
+
 Verdict is Shown {
   fn text(self) -> Text {
     :failed(failure) = self else return "pass"
@@ -76,6 +81,8 @@ pub data Report {
   shut_off_sample: Size?,
 }
 
+pub Report is Json
+
 // Whether the whole joint passed.
 pub fn Report.passed(self) -> Bool {
   claim result == every verdict in [@torque, @angle, @gradient] { verdict is not :failed(_) }
@@ -98,6 +105,8 @@ pub type SpecError =
   | chord_too_long
   | negative_release
   | release_too_long
+
+pub SpecError is Json
 
 SpecError is Shown {
   fn text(self) -> Text {

@@ -1,5 +1,6 @@
 // What must never happen on the line, in a quality engineer's terms and by the public calls alone.
 // This file is only here for its proofs, and the package's users can't import it.
+import json
 import ./jointwindow {
   Failure, GradientBand, Limits, Report, Sample, Spec, SpecError, evaluate, judge,
 }
@@ -564,4 +565,10 @@ pub fn evaluate_by_port(curve: [Sample], joint_id: Str) -> Report {
   }
 
   evaluate(curve, joint_id, id => Lookup.find(id))
+}
+
+// Nothing is lost when a result is saved.
+pub proof fn reads_back(report: Report, problem: SpecError) {
+  claim json.try_decode<Report>(json.encode(report)) == report
+  claim json.try_decode<SpecError>(json.encode(problem)) == problem
 }

@@ -625,6 +625,18 @@ test "a caller's record that holds a report is written as JSON, and read back eq
   expect json.decode<Saved>(json.encode(saved)) == saved
 }
 
+test "a saved failure has its reason and its samples as separate values, as in the README" {
+  var points = copy every_five_degrees
+  points[4] = (200, 2301)
+  expect json.encode(judge_points(points, with_chord(50)))
+    == `{"torque":"passed","angle":"passed",`
+      + `"gradient":{"failed":{"reason":"too_high","sample":4,"measured_from":3}},`
+      + `"threshold_sample":0,"shut_off_sample":12}`
+
+  expect json.encode(judge_points([]).torque) == `{"failed":{"reason":"empty_curve"}}`
+  expect json.encode(SpecError.unknown_joint) == `"unknown_joint"`
+}
+
 // What it keeps of one that got no verdict.
 data Unjudged is Json { joint_id: Text, problem: SpecError }
 
