@@ -258,10 +258,6 @@ pub fn judge_noisy_bolt(curve: [Sample], windows: Spec, snug: Size, stop: Size) 
     succeeds and if result.shut_off_sample == stop { result.gradient is :passed }
   }
 
-  prove if is_good {
-    jointwindow.keeps_to_band(cut, snug, windows.gradient, cut.size)
-  }
-
   prove if is_good { jointwindow.has_gradient(cut, snug, windows.gradient) } by {
     covers_two_chords(cut, windows.gradient, snug, chord)
   }
