@@ -82,8 +82,10 @@ cover.
 counts from the first sample after the threshold sample that's past the span, up to shut-off, and it
 fails a torque window that would otherwise pass. It catches a bolt that was undone and tightened
 again, but it has limits:
-- A smaller drop isn't caught by this. A head bolt can fall from 46 Nm to 10, be tightened again and pass.
-- A pause that lets the torque fall below the threshold fails, as between two stages of a tightening.
+- A smaller drop isn't caught by this. A head bolt can fall from 46 Nm to 10, be tightened again and
+  pass.
+- A pause past the span, as between two stages of a tightening, fails if it lets the torque fall below
+  the threshold.
 - It says nothing until the bolt has been past the span, so nothing at all of one that stops inside it.
 
 **The gradient** is never interpolated or rounded. With no chord, it's taken from each sample to the
@@ -103,7 +105,7 @@ sample count. Any other step may go back. A chord changes none of this, however 
 | Reason | Window | The sample that it names |
 |-|-|-|
 | `:too_high` | torque, angle | The first that's above the window, whatever the reading at shut-off |
-| `:too_low` | torque, angle | The first of those that stay below the window to the end, or the last sample if the curve never got up to it |
+| `:too_low` | torque, angle | No sample is too high, and shut-off is below the window. It names the first of those that stay below it to the end, or the last sample if the curve never got up to it |
 | `:torque_lost` | torque | The torque is neither too high nor too low, but was lost. It names the first such sample |
 | `:turned_back`, `:too_low`, `:too_high`, `:gap` | gradient | The first that ends a step or a gradient which breaks a rule above. If it breaks several, the reasons come in this order. With a chord, the bad gradient that starts latest decides between too low and too high, and its start is `measured_from` |
 | `:no_gradient` | gradient | No rule is broken, but the span has no two samples at different angles, or with a chord, two chords apart. It names the first sample past the span, or else the last |
@@ -129,7 +131,7 @@ fn main() {
 }
 ```
 
-A million samples take about 25 ms, whatever the chord.
+A million samples take about 30 ms, whatever the chord.
 
 **Choose the shortest chord that clears the noise.**
 - Divide the noise, from its lowest to its highest, by the margin between a good bolt's gradient and
@@ -178,7 +180,7 @@ tail with the most torque, or the last of them in a tie. It's the last sample if
 the threshold is never reached. The joint is judged as if the curve had been cut just after shut-off.
 Nothing after it is judged, so the tool may let go in the span.
 
-A million samples take at most about 60 ms, whatever the release.
+A million samples take at most about 35 ms, whatever the release.
 
 **Choose the shortest release that covers the tool letting go.**
 - On recordings of good bolts, measure from the largest angle to the smallest, from shut-off to the
@@ -299,7 +301,8 @@ is proved with a stand-in for your lookup, which may give any answer, or fail wi
 - A pass doesn't say that the bolt was left tight. With a release, a bolt that strips or is backed off
   can be taken for the tool letting go.
 - A pass doesn't say that the samples cover the span. A drop in torque before the span's first sample
-  isn't seen. Nor is one after its last that's made up by shut-off, unless it goes below the threshold.
+  isn't seen. Nor is one after its last, if it stays at the threshold or above and recovers in time for
+  shut-off.
 - Nothing says that the units are right, or that your lookup finds the right spec, finishes or doesn't
   panic.
 
@@ -313,7 +316,7 @@ is proved with a stand-in for your lookup, which may give any answer, or fail wi
 - That the time grows in step with the samples. test/million-samples.stet checks that a million take
   under a second, with chords of 1, 100,000 and 250,000 samples, and with the whole curve in the tail.
 - That a noisy head bolt passes with a chord, with a release or without, and the examples of what a
-  chord and a release hide.
+  chord and a release hide, and of the limits of torque lost.
 - The printed text of each verdict and each `SpecError`.
 - What the JSON looks like, and that a record of your own which holds a report reads back equal.
 - That the examples and the calls above work from outside the package.
