@@ -54,16 +54,30 @@ counted from, and the `shut_off_sample` that the final torque and angle were rea
 for an empty curve. A verdict is `:passed`, or `:failed(Failure { reason, sample, measured_from })`.
 `measured_from` is none unless a gradient over a [chord](#a-chord) was too low or too high.
 
-The lookup is a `readonly fn`. It may read a Map, a file or a `readonly` operation of your own port,
-but a lookup that changes any of them, or the curve, doesn't compile (except in a web page, below).
+The lookup is a `readonly fn`. It may read a Map, a file, a web page's vars or a `readonly` operation
+of your own port, but a lookup that changes any of them, or the curve, doesn't compile (except in a web page, below).
 Its own failures are passed on, including a `SpecError` from `spec.check()`. If it returns none, or a
 spec that makes no sense, the call fails with a `SpecError`, and the bolt gets no verdict.
 
-A spec makes no sense if one of its windows doesn't (NOTES.md lists the cases), if its span starts at
-or past the largest final angle, or if its threshold is above the largest final torque. A chord has to
-be at least 1, and four of them have to fit in the span, up to the largest final angle. A release has
-to be at least 0, and four of them have to fit in the largest final angle. The gradient's band isn't
-compared with the final torque, so a spec that's accepted may still fail every bolt.
+## Refusals
+A refusal is a `SpecError`. It blames the spec and not the bolt, so the bolt gets no verdict. If
+several apply, you get the first in this list.
+
+1. `:unknown_joint`: Your lookup has no spec for the joint.
+2. `:torque_limits`: The final torque's `min` is above its `max`.
+3. `:angle_limits`: The final angle's `min` is above its `max`.
+4. `:gradient_span`: The span starts below 0, or doesn't end after it starts.
+5. `:gradient_rise`: The rise's `min` is above its `max`.
+6. `:gradient_per_angle`: `per_angle` is below 1.
+7. `:span_past_angle`: The span starts at or past the largest final angle.
+8. `:threshold_above_torque`: The threshold is above the largest final torque.
+9. `:chord_too_short`: The chord is below 1.
+10. `:chord_too_long`: Four chords are longer than the span, up to the largest final angle.
+11. `:negative_release`: The release is below 0.
+12. `:release_too_long`: Four releases are more than the largest final angle.
+
+The gradient's band isn't compared with the final torque, so a spec that's accepted may still fail
+every bolt.
 
 ## How the windows are judged
 **Shut-off** is the last sample, so end the curve before the tool lets go, or else state a
