@@ -276,69 +276,6 @@ test "a lookup's own failure reaches the caller" {
   expect evaluate(good_curve, "head", offline_lookup) fails Offline {}
 }
 
-fn refusal(windows: Spec) -> SpecError? {
-  _ = evaluate(good_curve, "head", _ => windows) catch e { return e }
-  none
-}
-
-test "a spec that makes no sense is refused, and not blamed on the bolt" {
-  crossed = Limits { min: 11, max: 10 }
-  band = bolt.gradient
-  expect refusal(Spec { ..bolt, final_torque: crossed }) == :torque_limits
-  expect refusal(Spec { ..bolt, final_angle: crossed }) == :angle_limits
-  expect refusal(Spec { ..bolt, gradient: GradientBand { ..band, rise: crossed } })
-    == :gradient_rise
-
-  span = each(crossed, Limits { min: 10, max: 10 }, Limits { min: -1, max: 10 })
-  expect refusal(Spec { ..bolt, gradient: GradientBand { ..band, span } }) == :gradient_span
-
-  per_angle = each(0, -10)
-  expect refusal(Spec { ..bolt, gradient: GradientBand { ..band, per_angle } })
-    == :gradient_per_angle
-}
-
-test "a spec with several faults is refused for the first, until each is mended in turn" {
-  crossed = Limits { min: 11, max: 10 }
-  var windows = Spec {
-    final_torque: crossed,
-    threshold_torque: 5001,
-    final_angle: crossed,
-    gradient: GradientBand { span: crossed, rise: crossed, per_angle: 0, chord: 0 },
-    release: -1,
-  }
-
-  expect refusal(windows) == :torque_limits
-  windows.final_torque = bolt.final_torque
-  expect refusal(windows) == :angle_limits
-  windows.final_angle = bolt.final_angle
-  expect refusal(windows) == :gradient_span
-  windows.gradient.span = Limits { min: 50, max: 60 }
-  expect refusal(windows) == :gradient_rise
-  windows.gradient.rise = bolt.gradient.rise
-  expect refusal(windows) == :gradient_per_angle
-  windows.gradient.per_angle = bolt.gradient.per_angle
-  expect refusal(windows) == :span_past_angle
-  windows.gradient.span = bolt.gradient.span
-  expect refusal(windows) == :threshold_above_torque
-  windows.threshold_torque = bolt.threshold_torque
-  expect refusal(windows) == :chord_too_short
-  windows.gradient.chord = 6
-  expect refusal(windows) == :chord_too_long
-  windows.gradient.chord = 5
-  expect refusal(windows) == :negative_release
-  windows.release = 13
-  expect refusal(windows) == :release_too_long
-  windows.release = each(0, 12)
-  expect refusal(windows) is none
-}
-
-test "the narrowest windows are accepted" {
-  point = Limits { min: 7, max: 7 }
-  gradient = GradientBand { span: Limits { min: 0, max: 1 }, rise: point, per_angle: 1 }
-  expect refusal(Spec { final_torque: point, threshold_torque: 7, final_angle: point, gradient })
-    is none
-}
-
 test "a verdict prints with its sample and its reason" {
   expect "{Verdict.passed}" == "pass"
   expect "{failure(:too_high, 7)}" == "fail at sample 7: too high"

@@ -44,11 +44,6 @@ test "a caller can judge by a spec that it has, and read each part of the report
   }
 }
 
-test "a caller can check a spec before any bolt is tightened" {
-  expect head_bolt.check() succeeds
-  expect crossed_bolt.check() fails SpecError.angle_limits
-}
-
 test "a caller can say what's wrong when its lookup checks the spec that it loads" {
   var message = ""
   _ = jointwindow.evaluate(slipping, "head-1", _ => {
@@ -150,57 +145,8 @@ test "the step out of the threshold sample mustn't go back if the span starts th
   expect "{report.gradient}" == "fail at sample 1: turned back"
 }
 
-const late_span = "the gradient's span starts at or past the largest final angle"
-const high_threshold = "the threshold torque is above the largest final torque"
-
-// What `check`, `judge` and `evaluate` all say of the spec, even with no curve to judge.
-fn spec_answer(windows: Spec) -> Text {
-  var checked = "accepted", judged = "accepted", evaluated = "accepted"
-  windows.check() catch e { checked = "{e}" }
-  _ = jointwindow.judge([], windows) catch e { judged = "{e}" }
-  _ = jointwindow.evaluate([], "head-1", _ => windows) catch e { evaluated = "{e}" }
-  expect judged == checked and evaluated == checked
-  checked
-}
-
-test "a span that starts at or past the largest final angle is refused" {
-  expect spec_answer(each(with_span(700, 800), with_span(1000, 4000))) == late_span
-}
-
-test "a span that starts just short of the largest final angle can be met" {
-  expect spec_answer(with_span(699, 800)) == "accepted"
-  expect judge_points([(0, 1000), (699, 4594), (700, 4600)], with_span(699, 800)).passed()
-}
-
-test "a threshold above the largest final torque is refused" {
-  expect spec_answer(Spec { ..head_bolt, threshold_torque: 5000 }) == "accepted"
-  expect spec_answer(Spec { ..head_bolt, threshold_torque: each(5001, 10000) }) == high_threshold
-}
-
-test "a late span is named before a high threshold, and after a bad per_angle" {
-  var windows = Spec { ..with_span(700, 800), threshold_torque: 5001 }
-  expect spec_answer(windows) == late_span
-  windows.gradient.per_angle = 0
-  expect spec_answer(windows) == "the gradient's per_angle has to be at least 1"
-}
-
 fn with_chord(chord: Int, windows: Spec = head_bolt) -> Spec {
   Spec { ..windows, gradient: GradientBand { ..windows.gradient, chord } }
-}
-
-test "a chord below 1 is refused, after the older faults" {
-  expect spec_answer(with_chord(1)) == "accepted"
-  expect spec_answer(with_chord(each(0, -1, Int.min_value())))
-    == "the gradient's chord has to be at least 1"
-
-  expect spec_answer(with_chord(0, Spec { ..head_bolt, threshold_torque: 5001 })) == high_threshold
-}
-
-test "four chords have to fit in the span, up to the largest final angle" {
-  windows = each(head_bolt, with_span(400, 900))
-  expect spec_answer(with_chord(75, windows)) == "accepted"
-  expect spec_answer(with_chord(each(76, Int.max_value()), windows))
-    == "the gradient's chord is too long for its span"
 }
 
 const steady: List<(Int, Int)> = [
@@ -335,12 +281,6 @@ fn with_release(release: Int, windows: Spec = head_bolt) -> Spec { Spec { ..wind
 // Raises the largest final angle just enough for the release to be accepted.
 fn with_long_release(release: Int, windows: Spec = head_bolt) -> Spec {
   Spec { ..windows, release, final_angle: Limits { ..windows.final_angle, max: 4 * release } }
-}
-
-test "a release below 0 is refused, after the older faults" {
-  expect spec_answer(with_release(each(0, 30))) == "accepted"
-  expect spec_answer(with_release(each(-1, Int.min_value()))) == "the release has to be at least 0"
-  expect spec_answer(with_release(-1, with_chord(0))) == "the gradient's chord has to be at least 1"
 }
 
 const tightening: List<(Int, Int)> = [(0, 1000), (100, 1600), (400, 3400), (600, 4600)]
@@ -588,23 +528,6 @@ const every_five_degrees = List.filled_by(13, i => (50 * i, 1000 + 300 * i))
 test "with a chord, the torque may fall away in the span" {
   report = judge_points(every_five_degrees + [(605, 0)], with_chord(50, whole_span))
   expect report.passed() and report.shut_off_sample == 12
-}
-
-const long_release = "the release is too long for the final angle"
-
-test "a release that would hide a thread that stripped and spun a whole turn is refused" {
-  expect let_go([(1000, 300), (4200, 0)], 3600) fails SpecError.release_too_long
-}
-
-test "four releases have to fit in the largest final angle" {
-  expect spec_answer(with_release(175)) == "accepted"
-  expect spec_answer(with_long_release(Int.max_value() / 4)) == "accepted"
-  expect spec_answer(with_release(each(176, 3600, Int.max_value()))) == long_release
-}
-
-test "a release that's too long is refused after the older faults" {
-  expect spec_answer(with_release(176, with_chord(0)))
-    == "the gradient's chord has to be at least 1"
 }
 
 // What a station keeps of each tightening.

@@ -1,0 +1,60 @@
+// What the tests share. Each file beside this one has the tests of one subject, and like a caller,
+// sees only the package's public names.
+import jointwindow { Failure, GradientBand, Limits, Reason, Report, Sample, Spec, Verdict }
+
+// README.md's head bolt, with no chord and no release. It ends at 40 to 50 Nm, 50 to 70 degrees
+// past 10 Nm, and rises by 0.4 to 0.8 Nm a degree from 10 to 40 degrees.
+pub const head_bolt = Spec {
+  final_torque: Limits { min: 4000, max: 5000 },
+  threshold_torque: 1000,
+  final_angle: Limits { min: 500, max: 700 },
+  gradient: GradientBand {
+    span: Limits { min: 100, max: 400 },
+    rise: Limits { min: 40, max: 80 },
+    per_angle: 10,
+  },
+}
+
+pub fn with_span(min: Int, max: Int) -> Spec {
+  Spec { ..head_bolt, gradient: GradientBand { ..head_bolt.gradient, span: Limits { min, max } } }
+}
+
+pub fn with_chord(chord: Int, windows: Spec = head_bolt) -> Spec {
+  Spec { ..windows, gradient: GradientBand { ..windows.gradient, chord } }
+}
+
+pub fn with_release(release: Int?, windows: Spec = head_bolt) -> Spec {
+  Spec { ..windows, release }
+}
+
+pub fn with_largest_angle(max: Int, windows: Spec = head_bolt) -> Spec {
+  Spec { ..windows, final_angle: Limits { ..windows.final_angle, max } }
+}
+
+// A sample, written as its angle and its torque.
+pub type Point = (Int, Int)
+
+// A good head bolt, from the threshold to the end of the span.
+pub const to_span_end: List<Point> = [(0, 1000), (100, 1600), (400, 3400)]
+
+// The same bolt, up to shut-off.
+pub const to_shut_off: List<Point> = to_span_end + [(600, 4600)]
+
+// The same again, sampled closely enough for a chord of 50.
+pub const every_five_degrees: List<Point> = List.filled_by(13, i => (50 * i, 1000 + 300 * i))
+
+pub fn ten_degrees_apart(torques: [Int]) -> List<Point> {
+  List.filled_by(torques.size, i => (100 * i, torques[i]))
+}
+
+pub fn curve_of(points: [Point]) -> List<Sample> {
+  points.map(((angle, torque)) => Sample { torque, angle })
+}
+
+pub fn judge_points(points: [Point], windows: Spec = head_bolt) -> Report {
+  jointwindow.judge(curve_of(points), windows)
+}
+
+pub fn failure(reason: Reason, sample: Size?, measured_from: Size? = none) -> Verdict {
+  :failed(Failure { reason, sample, measured_from })
+}
