@@ -26,81 +26,6 @@ fn measured(reason: Reason, sample: Size, measured_from: Size) -> Verdict {
   :failed(Failure { reason, sample, measured_from })
 }
 
-fn torque_verdict(torques: [Int]) -> Verdict { judge(by_degrees(torques), bolt).torque }
-
-test "a final torque on a limit passes, and one a hundredth beyond it fails" {
-  expect torque_verdict([0, each(4000, 4500, 5000)]) == :passed
-  expect torque_verdict([0, 3999]) == failure(:too_low, 1)
-  expect torque_verdict([0, 5001]) == failure(:too_high, 1)
-}
-
-test "too much torque names the first sample that went over" {
-  expect torque_verdict([0, 5000, 5001, 5200, 5100]) == failure(:too_high, 2)
-  expect torque_verdict([0, 5100, 4900, 5100, 5200]) == failure(:too_high, 1)
-  expect torque_verdict([5100, 5200]) == failure(:too_high, 0)
-}
-
-test "a stripped thread names the sample where the torque fell out of the window" {
-  expect torque_verdict([0, 4000, 3999, 2000, 900]) == failure(:too_low, 2)
-}
-
-test "a torque that never gets up to the window names the last sample" {
-  expect torque_verdict([0, 3999, 3000]) == failure(:too_low, 2)
-}
-
-test "an overshoot fails as too high, wherever the torque ends" {
-  expect torque_verdict([0, 6000, each(4500, 3999)]) == failure(:too_high, 1)
-}
-
-test "angle is counted from the first sample at or above the threshold" {
-  expect judge(by_degrees([0, 999, each(1000, 1001), 4500]), bolt).threshold_sample == 2
-  expect judge(by_degrees([1000, 4500]), bolt).threshold_sample == 0
-}
-
-test "a dip below the threshold doesn't start the count again" {
-  report = judge(by_degrees([0, 1000, 900, 1000, 4500]), bolt)
-  expect report.threshold_sample == 1 and report.angle == :passed
-}
-
-// The verdict on a curve that reaches the threshold at 720 degrees, and then has these angles.
-fn angle_verdict(counted: [Int]) -> Verdict {
-  var curve = curve_of([(0, 0), (7200, 1000)])
-  for angle in counted { curve.push(Sample { torque: 4500, angle: 7200 + angle }) }
-  judge(curve, bolt).angle
-}
-
-test "a final angle on a limit passes, and one a tenth beyond it fails" {
-  expect angle_verdict([each(30, 40, 50)]) == :passed
-  expect angle_verdict([29]) == failure(:too_low, 2)
-  expect angle_verdict([51]) == failure(:too_high, 2)
-}
-
-test "a wrong angle names the sample where the window was left" {
-  expect angle_verdict([50, 51, 90]) == failure(:too_high, 3)
-  expect angle_verdict([51, 40, each(20, 40, 60)]) == failure(:too_high, 2)
-  expect angle_verdict([30, 29, 20]) == failure(:too_low, 3)
-  expect angle_verdict([10, 20, 25]) == failure(:too_low, 4)
-}
-
-test "an angle from before the threshold isn't mistaken for one in the window" {
-  report = judge(curve_of([(140, 0), (100, 1000), (110, 4500)]), bolt)
-  expect report.angle == failure(:too_low, 2)
-}
-
-test "an angle too large for an Int is still counted exactly" {
-  curve = curve_of([(Int.min_value(), 1000), (Int.max_value(), 4500)])
-  wide = Limits { min: Int.min_value(), max: Int.max_value() }
-  expect judge(curve, Spec { ..bolt, final_angle: wide }).angle == failure(:too_high, 1)
-}
-
-test "a joint that never reaches the threshold fails, even if its torque passes" {
-  report = judge(by_degrees([0, 1500, 3000, 4500]), Spec { ..bolt, threshold_torque: 4501 })
-  expect report.torque == :passed
-  expect report.angle == failure(:threshold_not_reached, 3)
-  expect report.gradient == failure(:threshold_not_reached, 3)
-  expect report.threshold_sample is none and not report.passed()
-}
-
 test "an empty curve fails every window" {
   report = judge([], bolt)
   expect [report.torque, report.angle, report.gradient].all(

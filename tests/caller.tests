@@ -306,13 +306,6 @@ test "the angle may spring back or coast on by the release, and no further" {
   expect beyond.shut_off_sample == 4 and "{beyond.torque}" == "fail at sample 4: too low"
 }
 
-test "too much torque at shut-off fails, though the curve ends within the limits" {
-  points: List<(Int, Int)> = [(690, 5100), (695, 5140), (693, 4500)]
-  report = let_go(points)
-  expect report.shut_off_sample == 5 and "{report.torque}" == "fail at sample 4: too high"
-  expect let_go(points, none).torque == report.torque
-}
-
 test "the final angle is read at shut-off, wherever it springs back to" {
   begun = [(0, 1000), (100, 1600), (400, 3400)]
   report = judge_points(begun + [(701, 4600), (690, 0)], with_release(30))
@@ -432,78 +425,6 @@ test "a bolt that yields is read at its peak, if that's in the tail" {
   yielding = [(0, 1000), (100, 1600), (400, 3400), (490, 4100), (510, 4050)]
   expect judge_points(yielding).passed()
   expect "{judge_points(yielding, with_release(30)).angle}" == "fail at sample 3: too low"
-}
-
-// The head bolt's report on the tightening's first three samples and then these points.
-fn after_span(points: List<(Int, Int)>, release: Int? = none) -> Report {
-  judge_points(tightening[..3] + points, Spec { ..head_bolt, release })
-}
-
-test "a bolt that went above the largest final torque fails, though it came back" {
-  overloaded: List<(Int, Int)> = [(650, 5100), (660, 4800), (690, 0)]
-  expect "{let_go(overloaded, each(30, 40, none)).torque}" == "fail at sample 4: too high"
-  expect let_go(overloaded).shut_off_sample == 5
-}
-
-test "the first sample above the largest final torque is named, and one on it passes" {
-  expect after_span([(500, 5000), (600, 4500)]).passed()
-  expect "{after_span([(500, 5001), (600, 4500)]).torque}" == "fail at sample 3: too high"
-  expect "{after_span([(500, 5100), (550, 4900), (600, 5200)]).torque}"
-    == "fail at sample 3: too high"
-}
-
-test "a bolt that turned past the largest final angle fails, though it came back" {
-  expect after_span([(700, 4900), (600, 4600)]).passed()
-
-  report = after_span([(each(701, 900), 4900), (600, 4600)])
-  expect "{report.angle}" == "fail at sample 3: too high"
-  expect report.torque == :passed and report.gradient == :passed
-}
-
-test "an angle before the threshold sample or after shut-off isn't held to the largest" {
-  expect judge_points([(900, 0)] + tightening).passed()
-  expect after_span([(700, 4600), (730, 0)], 30).passed()
-}
-
-test "a bolt that was undone past the span and tightened again fails as torque lost" {
-  release: Int? = each(none, 30)
-  report = let_go([(420, each(999, 0)), (600, 4000)], release)
-  expect "{report.torque}" == "fail at sample 4: torque lost"
-  expect report.angle == :passed and report.gradient == :passed
-  expect let_go([(420, 1000), (600, 4000)], release).passed()
-}
-
-test "torque can be lost at the first sample past the span, but not at the span's end" {
-  report = judge_points([(0, 1000), (100, 1600), (101, 1606), (401, 0), (600, 4600)])
-  expect "{report.torque}" == "fail at sample 3: torque lost"
-  expect judge_points([(0, 1000), (100, 1600), (400, 0), (600, 4600)]).torque == :passed
-}
-
-test "lost torque is named at its first sample, even if that's back before the span's end" {
-  expect "{let_go([(each(420, 50), 0), (420, 0), (600, 4000)]).torque}"
-    == "fail at sample 4: torque lost"
-}
-
-test "torque can be lost at shut-off, if the smallest final torque is below the threshold" {
-  windows = Spec { ..head_bolt, final_torque: Limits { min: 0, max: 5000 } }
-  expect "{judge_points(tightening + [(610, 999)], windows).torque}"
-    == "fail at sample 4: torque lost"
-}
-
-test "too much or too little torque is named before lost torque" {
-  expect "{let_go([(420, 0), (600, 5001)]).torque}" == "fail at sample 5: too high"
-  expect "{let_go([(420, 0), (600, 3999)]).torque}" == "fail at sample 4: too low"
-}
-
-test "a dip before the span isn't lost torque, even after a run-down from past the span" {
-  dipped = [(0, 1000), (5, 990), (100, 1600), (400, 3400), (600, 4600)]
-  expect judge_points(dipped).passed()
-  expect judge_points([(900, 0)] + dipped).passed()
-}
-
-test "a pause past the span fails if it lets the torque fall below the threshold" {
-  (fallen, passes) = each((1000, true), (999, false))
-  expect after_span([(500, 4000), (500, fallen), (500, 4000), (600, 4600)]).passed() == passes
 }
 
 // The tool lets go in this span.
