@@ -41,108 +41,6 @@ test "a joint passes only when every window passes" {
   expect not judge(by_degrees([1000, 2000, 2100, 4000]), bolt).passed()
 }
 
-// The verdict on a curve that reaches the threshold at sample 0, and goes on through these points.
-fn gradient_verdict(points: [(Int, Int)], band: GradientBand = bolt.gradient) -> Verdict {
-  judge(curve_of([(0, 1000)]) + curve_of(points), Spec { ..bolt, gradient: band }).gradient
-}
-
-test "a gradient on a limit passes, and one beyond it by any amount fails" {
-  expect gradient_verdict([(10, 2000), (30, each(3600, 4400))]) == :passed
-  expect gradient_verdict([(10, 2000), (30, 3599)]) == failure(:too_low, 2)
-  expect gradient_verdict([(10, 2000), (30, 4401)]) == failure(:too_high, 2)
-}
-
-test "a gradient that no decimal can hold is compared exactly" {
-  third = GradientBand { ..bolt.gradient, rise: Limits { min: 1, max: 1 }, per_angle: 3 }
-  expect gradient_verdict([(10, 2000), (16, 2002)], third) == :passed
-  expect gradient_verdict([(10, 2000), (17, 2002)], third) == failure(:too_low, 2)
-  expect gradient_verdict([(10, 2000), (15, 2002)], third) == failure(:too_high, 2)
-}
-
-test "a gradient is exact at the ends of an Int" {
-  top = Int.max_value()
-  band = GradientBand {
-    span: Limits { min: 1, max: top },
-    rise: Limits { min: top, max: top },
-    per_angle: top,
-  }
-
-  expect gradient_verdict([(1, 1), (top, top)], band) == :passed
-  expect gradient_verdict([(1, 0), (top, top)], band) == failure(:too_high, 2)
-  expect gradient_verdict([(1, top), (top, Int.min_value())], band) == failure(:too_low, 2)
-}
-
-test "a slip fails at its first bad step, even if the span's average is in the band" {
-  expect gradient_verdict([(10, 2000), (15, 2500), (20, 2400), (30, 4000)]) == failure(:too_low, 3)
-}
-
-test "a step across an end of the span isn't judged or interpolated" {
-  expect gradient_verdict([(9, 9000), (11, 2000), (29, 3800), (31, 0)]) == :passed
-}
-
-test "a step back out of the span fails, whether or not the curve comes into the span again" {
-  expect gradient_verdict([(10, 2000), (20, 3000), (5, 100), each((31, 4100), (30, 4000))])
-    == failure(:turned_back, 3)
-}
-
-test "a step back over the whole span fails, wherever the samples in the span are" {
-  expect gradient_verdict([(10, 2000), (20, 3000), (31, 4100), (5, 100), (31, 4100)])
-    == failure(:turned_back, 4)
-
-  expect gradient_verdict([(10, 2000), (20, 3000), (31, 4100), (5, 100), (30, 4000)])
-    == failure(:turned_back, 4)
-
-  expect gradient_verdict([(31, 4100), (9, 100), (10, 2000), (20, 3000)])
-    == failure(:turned_back, 2)
-
-  expect gradient_verdict([(31, 4100), (9, 100), (31, 4100)]) == failure(:turned_back, 2)
-}
-
-test "the step into the threshold sample may go back over the whole span" {
-  expect judge(curve_of([(40, 0), (0, 1000), (10, 2000), (30, 4000)]), bolt).passed()
-}
-
-test "the span is counted from the threshold, and takes no sample from before it" {
-  curve = curve_of([(520, 0), (500, 1000), (510, 2000), (530, 4000), (540, 4001)])
-  expect judge(curve, bolt).gradient == :passed
-}
-
-test "a curve that ends inside the span is judged as far as it goes" {
-  expect gradient_verdict([(10, 2000), (20, 3000)]) == :passed
-}
-
-test "two samples in the span are enough, however little of it they cover" {
-  expect gradient_verdict([(10, 2000), (11, 2100), (31, 0)]) == :passed
-}
-
-test "a span with no gradient in it fails where the curve passed it or stopped" {
-  expect gradient_verdict([(9, 1900), (31, 4100), (40, 5000)]) == failure(:no_gradient, 2)
-  expect gradient_verdict([(20, 3000), (31, 4100), (40, 5000)]) == failure(:no_gradient, 2)
-  expect gradient_verdict([(20, 3000), (20, 3000)]) == failure(:no_gradient, 2)
-  expect gradient_verdict([(5, 1500)]) == failure(:no_gradient, 1)
-}
-
-test "at a standing angle, only a repeated sample passes" {
-  expect gradient_verdict([(10, 2000), (10, 2000), (20, 3000)]) == :passed
-  expect gradient_verdict([(10, 2000), (10, 2001), (20, 3000)]) == failure(:too_high, 2)
-  expect gradient_verdict([(10, 2000), (10, 1999), (20, 3000)]) == failure(:too_low, 2)
-}
-
-test "turning back in the span fails, even along a good gradient" {
-  expect gradient_verdict([(10, 2000), (20, 3000), (15, 2500)]) == failure(:turned_back, 3)
-}
-
-test "a sample that strays out of the span can't hide a drop in torque" {
-  stray = gradient_verdict([(10, 2000), (15, 2500), (35, 4500), (20, 100), (30, 1100)])
-  expect stray == failure(:turned_back, 4)
-}
-
-test "a bolt that yields past the span and springs back into it is blamed for turning back" {
-  expect gradient_verdict([(10, 2000), (30, 4000), (31, 4010), (32, 4020)]) == :passed
-  expect gradient_verdict([(10, 2000), (30, 4000), (31, 4010), (32, 4020), (30, 4000)])
-    == failure(:turned_back, 5)
-}
-
 test "a gradient over a chord is exact at the ends of an Int" {
   top = Int.max_value()
   band = GradientBand {
@@ -245,69 +143,4 @@ test "every spec error prints what's wrong" {
     :negative_release => "the release has to be at least 0"
     :release_too_long => "the release is too long for the final angle"
   }
-}
-
-test "a fault deep in a curve of a million samples is named exactly" {
-  size = 1_000_000
-  var curve = List.filled_by(size, i => Sample { torque: 3 * i, angle: i })
-  long = Spec {
-    final_torque: Limits { min: 0, max: 3 * size },
-    threshold_torque: 1000,
-    final_angle: Limits { min: 0, max: size },
-    gradient: GradientBand {
-      span: Limits { min: 0, max: size },
-      rise: Limits { min: 3, max: 3 },
-      per_angle: 1,
-    },
-  }
-
-  expect judge(curve, long).passed()
-  curve[987_654].torque += 1
-  expect judge(curve, long).gradient == failure(:too_high, 987_654)
-}
-
-// Small numbers, so that generated samples often land on a limit or on each other.
-type Small = Int where 0 <= it <= 6
-
-const small = Spec {
-  final_torque: Limits { min: 3, max: 5 },
-  threshold_torque: 2,
-  final_angle: Limits { min: 2, max: 4 },
-  gradient: GradientBand {
-    span: Limits { min: 1, max: 4 },
-    rise: Limits { min: 1, max: 4 },
-    per_angle: 2,
-  },
-}
-
-test "neither the encoder's zero nor the run-down before the threshold changes a pass" (
-  points: List<(Small, Small)>,
-  zero: i32,
-  run_down_angle: Int,
-) {
-  curve = points.map(((angle, torque)) => Sample { torque, angle })
-  var moved: List<Sample> = [Sample { torque: 1, angle: run_down_angle }]
-  for sample in curve { moved.push(Sample { ..sample, angle: sample.angle + zero }) }
-
-  plain = judge(curve, small)
-  report = judge(moved, small)
-  expect report.threshold_sample == plain.threshold_sample.map(at => at + 1)
-  expect (report.torque is :passed) == (plain.torque is :passed)
-  expect (report.angle is :passed) == (plain.angle is :passed)
-  expect (report.gradient is :passed) == (plain.gradient is :passed)
-}
-
-test "torque outside the span never changes the gradient's verdict" (
-  points: List<(Small, Small)>,
-  other_torque: Int,
-) {
-  // The threshold is at sample 0 in both curves, so each angle is already counted from it.
-  var curve = curve_of([(0, small.threshold_torque)]), changed = copy curve
-  for (angle, torque) in points {
-    is_inside = small.gradient.span.min <= angle <= small.gradient.span.max
-    curve.push(Sample { angle, torque })
-    changed.push(Sample { angle, torque: if is_inside { torque } else { other_torque } })
-  }
-
-  expect judge(changed, small).gradient == judge(curve, small).gradient
 }

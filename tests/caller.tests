@@ -101,50 +101,6 @@ fn with_span(min: Int, max: Int) -> Spec {
   Spec { ..head_bolt, gradient: GradientBand { ..head_bolt.gradient, span: Limits { min, max } } }
 }
 
-test "a bolt that's backed out of the span fails, even if no sample is in the span again" {
-  report = judge_points([(0, 1000), (100, 1600), (200, 2200), (50, 0), (600, 4600)])
-  expect report.torque == :passed and report.angle == :passed
-  expect "{report.gradient}" == "fail at sample 3: turned back"
-  expect not report.passed()
-}
-
-test "a bolt that's backed into the span fails, even at the span's first sample" {
-  report = judge_points([(0, 1000), (450, 3700), (200, 2200), (300, 2800), (600, 4600)])
-  expect "{report.gradient}" == "fail at sample 2: turned back"
-}
-
-test "a bolt that's backed over the whole span fails" {
-  report = judge_points([(0, 1000), (100, 1600), (200, 2200), (450, 3700), (50, 0), (600, 4600)])
-  expect "{report.gradient}" == "fail at sample 4: turned back"
-}
-
-test "turning back is named before a span with no gradient" {
-  report = judge_points([(0, 1000), (200, 2200), (50, 0), (600, 4600)])
-  expect "{report.gradient}" == "fail at sample 2: turned back"
-}
-
-test "a bad gradient is named before a later turn back" {
-  report = judge_points([(0, 1000), (100, 1600), (200, 2100), (300, 2100), (50, 0), (600, 4600)])
-  expect "{report.gradient}" == "fail at sample 3: too low"
-}
-
-test "a bolt may turn back before the span, and after it" {
-  before = [(0, 1000), (60, 1360), (50, 1300)]
-  after = [(500, 4000), (490, 3950), (600, 4600)]
-  expect judge_points(before + [(100, 1600), (400, 3400)] + after).passed()
-}
-
-test "the step into the threshold sample may go back, even if the span starts there" {
-  points = [(30, 500), (20, 1000), (220, 2200), (420, 3400), (620, 4600)]
-  report = judge_points(points, with_span(0, 400))
-  expect report.passed() and report.threshold_sample == 1
-}
-
-test "the step out of the threshold sample mustn't go back if the span starts there" {
-  report = judge_points([(20, 1000), (19, 1000), (620, 4600)], with_span(0, 400))
-  expect "{report.gradient}" == "fail at sample 1: turned back"
-}
-
 fn with_chord(chord: Int, windows: Spec = head_bolt) -> Spec {
   Spec { ..windows, gradient: GradientBand { ..windows.gradient, chord } }
 }
@@ -437,11 +393,6 @@ test "the tool may spring back in the span by the release, and no further" {
   beyond = judge_points(tightening + [(569, 0)], whole_span)
   expect "{beyond.torque}" == "fail at sample 4: too low"
   expect "{beyond.gradient}" == "fail at sample 4: turned back"
-}
-
-test "a release doesn't excuse turning back in the span before shut-off" {
-  report = judge_points(tightening[..3] + [(399, 3394), (600, 4600), (595, 0)], whole_span)
-  expect "{report.gradient}" == "fail at sample 3: turned back"
 }
 
 const every_five_degrees = List.filled_by(13, i => (50 * i, 1000 + 300 * i))

@@ -58,3 +58,9 @@ pub fn judge_points(points: [Point], windows: Spec = head_bolt) -> Report {
 pub fn failure(reason: Reason, sample: Size?, measured_from: Size? = none) -> Verdict {
   :failed(Failure { reason, sample, measured_from })
 }
+
+// The gradient's verdict on a curve that reaches the threshold at sample 0 and angle 0, and then
+// has these points.
+pub fn gradient_after_threshold(points: List<Point>, windows: Spec = head_bolt) -> Verdict {
+  judge_points([(0, 1000)] + points, windows).gradient
+}
