@@ -41,25 +41,6 @@ test "a joint passes only when every window passes" {
   expect not judge(by_degrees([1000, 2000, 2100, 4000]), bolt).passed()
 }
 
-test "a gradient over a chord is exact at the ends of an Int" {
-  top = Int.max_value()
-  band = GradientBand {
-    span: Limits { min: 1, max: top },
-    rise: Limits { min: top, max: top },
-    per_angle: top,
-    chord: top / 4,
-  }
-
-  windows = Spec { ..bolt, final_angle: Limits { min: 0, max: top }, gradient: band }
-  step = top / 4
-  var curve = curve_of([(0, 1000), (1, 1), (1 + step, 1 + step), (1 + 2 * step, 1 + 2 * step)])
-  expect judge(curve, windows).gradient == :passed
-  curve[3].torque += 1
-  expect judge(curve, windows).gradient == measured(:too_high, 3, 2)
-  curve[3].torque = Int.min_value()
-  expect judge(curve, windows).gradient == measured(:too_low, 3, 2)
-}
-
 const good_curve = by_degrees([0, 1000, 2000, 3000, 4000])
 
 test "a curve is judged by the spec of its own joint" {

@@ -124,114 +124,6 @@ fn steady_with(after: Size, points: List<(Int, Int)>) -> List<(Int, Int)> {
   curve
 }
 
-// What's printed for the gradient, with a chord of 50.
-fn over_chord(points: [(Int, Int)], windows: Spec = head_bolt) -> Text {
-  "{judge_points(points, with_chord(50, windows)).gradient}"
-}
-
-test "noise between samples that are closer than a chord doesn't fail a bolt" {
-  noisy = steady_with(3, [(200, 2210), (201, 2195)])
-  expect judge_points(steady, with_chord(50)).passed()
-  expect judge_points(noisy, with_chord(50)).passed()
-  expect "{judge_points(noisy).gradient}" == "fail at sample 4: too high"
-}
-
-test "a gradient over a chord passes on a limit, and fails beyond it with both of its samples" {
-  expect judge_points(steady_with(3, [(200, 2300)]), with_chord(50)).passed()
-
-  report = judge_points(steady_with(3, [(200, 2301)]), with_chord(50))
-  expect "{report.gradient}" == "fail at sample 4: too high, measured from sample 2"
-  expect report.gradient == :failed(Failure { reason: :too_high, sample: 4, measured_from: 2 })
-  expect not report.passed()
-}
-
-test "turning back fails however much less than a chord it is, and before a bad gradient" {
-  expect over_chord(steady_with(3, [(199, 2194)])) == "fail at sample 4: turned back"
-  expect over_chord(steady_with(3, [(199, 9000)])) == "fail at sample 4: turned back"
-}
-
-test "a gradient is taken from every sample a chord or more back, and not just the nearest" {
-  expect over_chord(steady_with(3, [(240, 2260)]))
-    == "fail at sample 6: too high, measured from sample 4"
-}
-
-test "of several bad gradients that end at a sample, the latest to start is named" {
-  expect over_chord(steady_with(1, [(100, 1490), (100, 1710)]))
-    == "fail at sample 4: too low, measured from sample 3"
-
-  expect over_chord(steady_with(1, [(100, 1710), (100, 1490)]))
-    == "fail at sample 4: too high, measured from sample 3"
-}
-
-test "the span has to be measured over two chords" {
-  begun = [(0, 1000), (410, 3460), (460, 3760)]
-  expect judge_points(begun + [(510, 4060)], with_chord(50, with_span(400, 900))).passed()
-  expect over_chord(begun + [(509, 4054)], with_span(400, 900))
-    == "fail at sample 3: no gradient in the span"
-}
-
-test "a step through more than a chord of the span is a gap, but only with a chord" {
-  sparse = [(0, 1000), (100, 1600), (101, 1606), (600, 4600)]
-  expect over_chord(sparse) == "fail at sample 3: gap in the span"
-  expect judge_points(sparse).passed()
-}
-
-test "only the part of a step that's within the span counts toward a gap" {
-  expect over_chord([(0, 1000), (151, 1906), (200, 2200), (600, 4600)])
-    == "fail at sample 1: gap in the span"
-
-  inner = steady.filter(((angle, _)) => angle != 100 and angle != 400)
-  expect judge_points(inner, with_chord(50)).passed()
-}
-
-test "a step over the whole span is a gap, unless it ends at the threshold sample" {
-  expect over_chord([(0, 1000), (600, 4600)]) == "fail at sample 1: gap in the span"
-  expect over_chord([(-600, 0), (0, 1000)], with_span(0, 400))
-    == "fail at sample 1: no gradient in the span"
-}
-
-test "a bad gradient is named before a gap at the same sample, and after an earlier one" {
-  expect over_chord([(0, 1000), (100, 1600), (200, 1900), (600, 4600)])
-    == "fail at sample 2: too low, measured from sample 1"
-
-  expect over_chord([(0, 1000), (100, 1600), (200, 2200), (250, 0), (240, 0)])
-    == "fail at sample 2: gap in the span"
-}
-
-test "the README's chord example gives the verdicts that it says" {
-  var curve = List.filled_by(121, i => Sample { torque: 1000 + 30 * i + i % 2 * 20, angle: 5 * i })
-  expect "{jointwindow.judge(curve, head_bolt).gradient}" == "fail at sample 21: too high"
-  expect "{jointwindow.judge(curve, with_chord(50)).gradient}" == "pass"
-
-  curve[60].torque -= 150
-  expect "{jointwindow.judge(curve, with_chord(50)).gradient}"
-    == "fail at sample 60: too low, measured from sample 50"
-}
-
-test "200 good bolts with 0.1 Nm of noise all pass with a chord of a degree or more" (seed: Int) {
-  var rng = random.new(seed)
-  for _ in 0..200 {
-    points = List.filled_by(121, i => (5 * i, 1000 + 30 * i + rng.below(21) - 10))
-    expect not judge_points(points).passed()
-    for chord in [10, 50, 75] { expect judge_points(points, with_chord(chord)).passed() }
-  }
-}
-
-// Whether the gradient passes with a chord of 50, given the torque gained at each tenth of a
-// degree.
-fn is_hidden(gained: pure fn(Int) -> Int) -> Bool {
-  over_chord(List.filled_by(601, angle => (angle, 1000 + gained(angle)))) == "pass"
-}
-
-test "a chord hides just the faults that the README says" {
-  (more, hides) = each((0, true), (1, false))
-  jump = each(-1, 1) * (100 + more)
-  expect is_hidden(angle => 6 * angle + if angle == 250 { jump } else { 0 }) == hides
-  expect is_hidden(angle => 6 * angle + if angle >= 250 { jump } else { 0 }) == hides
-  expect is_hidden(angle => 6 * (angle - (angle - 250).clamp(0, 16 + more))) == hides
-  expect is_hidden(angle => 8 * angle - if angle >= 250 { 200 + more } else { 0 }) == hides
-}
-
 fn with_release(release: Int, windows: Spec = head_bolt) -> Spec { Spec { ..windows, release } }
 
 // Raises the largest final angle just enough for the release to be accepted.

@@ -40,7 +40,25 @@ pub const to_span_end: List<Point> = [(0, 1000), (100, 1600), (400, 3400)]
 // The same bolt, up to shut-off.
 pub const to_shut_off: List<Point> = to_span_end + [(600, 4600)]
 
-// The same again, sampled closely enough for a chord of 50.
+// The same again, with a sample every 5 degrees in the span, as a chord of 50 needs.
+pub const steady: List<Point> = [
+  (0, 1000),
+  (100, 1600),
+  (150, 1900),
+  (200, 2200),
+  (250, 2500),
+  (300, 2800),
+  (350, 3100),
+  (400, 3400),
+  (600, 4600),
+]
+
+// The steady curve, with these points put in after one of its samples.
+pub fn steady_with(after: Size, points: List<Point>) -> List<Point> {
+  steady[..after + 1] + points + steady[after + 1..]
+}
+
+// The same bolt, with a sample every 5 degrees throughout.
 pub const every_five_degrees: List<Point> = List.filled_by(13, i => (50 * i, 1000 + 300 * i))
 
 pub fn ten_degrees_apart(torques: [Int]) -> List<Point> {

@@ -1,6 +1,7 @@
 // Which steps back fail the gradient, up to shut-off. Those after it are in release.tests.
 import ./helpers {
-  failure, gradient_after_threshold, judge_points, to_span_end, with_release, with_span,
+  failure, gradient_after_threshold, judge_points, steady_with, to_span_end, with_chord,
+  with_release, with_span,
 }
 
 test "turning back in the span fails, even along a good gradient" {
@@ -74,6 +75,11 @@ test "turning back is named before a span with no gradient" {
 test "a bad gradient is named before a later turn back" {
   expect gradient_after_threshold([(100, 1600), (200, 2100), (300, 2100), (50, 0), (600, 4600)])
     == failure(:too_low, 3)
+}
+
+test "turning back fails however much less than a chord it is, and before a bad gradient" {
+  points = steady_with(3, [(199, each(2194, 9000))])
+  expect judge_points(points, with_chord(50)).gradient == failure(:turned_back, 4)
 }
 
 test "a release doesn't excuse turning back in the span before shut-off" {
