@@ -1,10 +1,7 @@
 // The gradient window and the release against slow models, which do just as README.md says.
-import jointwindow { Failure, GradientBand, Limits, Reason, Report, Sample, Spec, Verdict }
+import jointwindow { GradientBand, Limits, Report, Sample, Spec, Verdict }
 import random
-
-fn failure(reason: Reason, sample: Size, measured_from: Size? = none) -> Verdict {
-  :failed(Failure { reason, sample, measured_from })
-}
+import ./helpers { failure }
 
 // Every curve here reaches the threshold at sample 0 and angle 0, so its angles are already
 // counted.
