@@ -103,6 +103,16 @@ test "a bolt that yields is read at its peak, if that's in the tail" {
   expect judge_points(yielding, released).angle == failure(:too_low, 3)
 }
 
+test "noise can move shut-off earlier, and fail a good bolt near the smallest final angle" {
+  noisy = to_span_end + [(499, 4005), (500, 4000)]
+  plain = judge_points(noisy)
+  expect plain.passed() and plain.shut_off_sample == 4
+
+  report = judge_points(noisy, released)
+  expect report.shut_off_sample == 3 and "{report.angle}" == "fail at sample 3: too low"
+  expect report.torque == :passed and report.gradient == :passed
+}
+
 test "a bolt that stops short in the span isn't blamed for the gradient of its release" {
   stalled = [(0, 1000), (100, 1600), (150, 1900), (200, 2200), (202, 900), (195, 0)]
   report = judge_points(stalled, each(released, with_chord(50, released)))

@@ -1,7 +1,9 @@
 // Reports and refusals as JSON.
 import jointwindow { Report, Spec, SpecError }
 import json { Json }
-import ./helpers { every_five_degrees, failure, head_bolt, judge_points, to_shut_off, with_chord }
+import ./helpers {
+  every_five_degrees, failure, head_bolt, judge_points, to_shut_off, to_span_end, with_chord,
+}
 
 // What a station keeps of each tightening.
 data Saved is Json { joint_id: Text, windows: Spec, report: Report }
@@ -35,4 +37,18 @@ test "a saved failure has its reason and its samples as separate values" {
 
   expect json.encode(judge_points([]).torque) == `{"failed":{"reason":"empty_curve"}}`
   expect json.encode(SpecError.unknown_joint) == `"unknown_joint"`
+}
+
+test "a saved failure leaves out where it was measured from, if it wasn't over a chord" {
+  expect json.encode(judge_points(to_span_end + [(450, 0), (600, 4600)]))
+    == `{"torque":{"failed":{"reason":"torque_lost","sample":3}},"angle":"passed",`
+      + `"gradient":"passed","threshold_sample":0,"shut_off_sample":4}`
+}
+
+test "JSON that lacks a window, or has an unknown reason, isn't read as a report" {
+  expect json.decode<Report>(`{"torque":"passed","angle":"passed"}`) fails
+
+  bent = `{"torque":"passed","angle":"passed","gradient":{"failed":{"reason":"bent"}}}`
+  expect json.decode<Report>(bent) fails
+  expect json.decode<Report>(bent.replace("bent", "gap")) succeeds
 }

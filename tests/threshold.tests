@@ -20,3 +20,19 @@ test "a joint that never reaches the threshold fails, even if its torque passes"
   expect report.gradient == failure(:threshold_not_reached, 3)
   expect report.threshold_sample is none and not report.passed()
 }
+
+test "one spike up to the threshold can pass a bolt that turned too little" {
+  rest = [(1, 260), (100, 1000), (400, 3250), (500, 4000)]
+  spiked = judge_points([(0, 1000)] + rest)
+  expect spiked.passed() and spiked.threshold_sample == 0
+
+  clean = judge_points([(0, 250)] + rest)
+  expect clean.threshold_sample == 2 and "{clean.angle}" == "fail at sample 4: too low"
+  expect clean.torque == :passed and clean.gradient == :passed
+}
+
+test "a left-hand thread that's handed over as negative numbers never reaches the threshold" {
+  report = judge_points([(0, -1000), (-100, -1600), (-400, -3400), (-600, -4600)])
+  expect report.threshold_sample is none and "{report.torque}" == "fail at sample 3: too low"
+  expect "{each(report.angle, report.gradient)}" == "fail at sample 3: threshold torque not reached"
+}

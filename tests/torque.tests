@@ -1,6 +1,7 @@
 // The torque window: its limits at shut-off, overshoots before then, and torque that's lost.
 import ./helpers {
-  failure, head_bolt, judge_points, ten_degrees_apart, to_shut_off, to_span_end, with_release,
+  every_five_degrees, failure, head_bolt, judge_points, ten_degrees_apart, to_shut_off, to_span_end,
+  with_chord, with_release, with_span,
 }
 import jointwindow { Limits, Spec, Verdict }
 
@@ -36,6 +37,14 @@ test "a peak on the largest final torque passes, and one above it fails wherever
   expect torque_verdict([0, 6000, each(4500, 3999)]) == failure(:too_high, 1)
 }
 
+test "a chord doesn't soften one sample above the largest final torque" {
+  var points = copy every_five_degrees
+  points[11] = (550, 5001)
+  report = judge_points(points, with_chord(50))
+  expect "{report.torque}" == "fail at sample 11: too high"
+  expect report.angle == :passed and report.gradient == :passed
+}
+
 test "a release doesn't hide an overshoot before shut-off" {
   points = to_shut_off + [(650, 5100), (660, 4800), (690, 0)]
   expect judge_points(points, with_release(each(30, 40, none))).torque == failure(:too_high, 4)
@@ -69,6 +78,15 @@ test "torque can be lost at the first sample past the span, but not at the span'
   report = judge_points([(0, 1000), (100, 1600), (101, 1606), (401, 0), (600, 4600)])
   expect report.torque == failure(:torque_lost, 3)
   expect judge_points([(0, 1000), (100, 1600), (400, 0), (600, 4600)]).torque == :passed
+}
+
+test "a drop past the span is lost torque, and the same drop in the span is a bad gradient" {
+  dropped = to_span_end + [(450, 0), (600, 4600)]
+  past = judge_points(dropped)
+  expect "{past.torque}" == "fail at sample 3: torque lost" and past.gradient == :passed
+
+  within = judge_points(dropped, with_span(100, 700))
+  expect within.torque == :passed and "{within.gradient}" == "fail at sample 3: too low"
 }
 
 test "lost torque is named at its first sample, even if that's back before the span's end" {
