@@ -1,5 +1,9 @@
 // What must never happen on the line, in a quality engineer's terms and by the public calls alone.
 // This file is only here for its proofs, and the package's users can't import it.
+//
+// As in the package, `start` is the threshold sample, and `shut_off` is where the tool shut off.
+part proofs/lemmas
+
 import json
 import ./jointwindow {
   Failure, GradientBand, Limits, Report, Sample, Spec, SpecError, evaluate, judge,
@@ -19,21 +23,22 @@ pub fn is_let_through(curve: [Sample], windows: Spec) -> Bool {
 
   // Nor is one that turned too little or too far after it was snug, or whose gradient wasn't seen.
   claim if succeeds and result {
-    every snug in 0..curve.size {
-      if is_first_snug(curve, windows, snug) {
-        turns_in_span(curve, windows, snug)
-          and if windows.release is none { ends_within_angle(curve, windows, snug) }
+    every start in 0..curve.size {
+      if first_reaches_threshold(curve, windows, start) {
+        turns_in_span(curve, windows, start)
+          and if windows.release is none { ends_within_angle(curve, windows, start) }
       }
     }
   }
 
   // Nor is one that was turned back through any angle in the span, whatever was sampled.
   claim if succeeds and result and windows.release is none {
-    every snug in 0..curve.size {
-      every at in snug + 1..curve.size {
-        if is_first_snug(curve, windows, snug) and curve[at].angle < curve[at - 1].angle {
-          curve[at - 1].angle < curve[snug].angle + windows.gradient.span.min
-            or curve[at].angle > curve[snug].angle + windows.gradient.span.max
+    every start in 0..curve.size {
+      every at in start + 1..curve.size {
+        if first_reaches_threshold(curve, windows, start)
+            and curve[at].angle < curve[at - 1].angle {
+          curve[at - 1].angle < curve[start].angle + windows.gradient.span.min
+            or curve[at].angle > curve[start].angle + windows.gradient.span.max
         }
       }
     }
@@ -44,10 +49,11 @@ pub fn is_let_through(curve: [Sample], windows: Spec) -> Bool {
       and result
       and windows.release is none
       and windows.gradient.chord is some(chord) {
-    every snug in 0..curve.size {
-      every at in snug + 1..curve.size {
-        if is_first_snug(curve, windows, snug) and curve[at - 1].angle <= curve[at].angle {
-          is_short_step(curve, windows.gradient.span, snug, chord, at)
+    every start in 0..curve.size {
+      every at in start + 1..curve.size {
+        if first_reaches_threshold(curve, windows, start)
+            and curve[at - 1].angle <= curve[at].angle {
+          is_short_step(curve, windows.gradient.span, start, chord, at)
         }
       }
     }
@@ -61,10 +67,10 @@ pub fn is_let_through(curve: [Sample], windows: Spec) -> Bool {
 pub fn judge_overload(curve: [Sample], windows: Spec) -> Report {
   claim if succeeds and result.passed() { is_never_overloaded(curve, windows) }
   claim if succeeds and result.passed() {
-    result.threshold_sample is some(snug)
-      and result.shut_off_sample is some(stop)
-      and every at in snug..=stop {
-        curve[at].angle <= curve[snug].angle + windows.final_angle.max
+    result.threshold_sample is some(start)
+      and result.shut_off_sample is some(shut_off)
+      and every at in start..=shut_off {
+        curve[at].angle <= curve[start].angle + windows.final_angle.max
       }
   }
 
@@ -81,12 +87,14 @@ pub fn judge_spinning(curve: [Sample], windows: Spec) -> Report {
   spec largest = windows.final_angle.max
 
   claim if succeeds and result.passed() {
-    result.threshold_sample is some(snug)
-      and result.shut_off_sample is some(stop)
-      and (every at in snug..curve.size {
-        4 * (curve[at].angle - curve[snug].angle) <= 5 * largest
+    result.threshold_sample is some(start)
+      and result.shut_off_sample is some(shut_off)
+      and (every at in start..curve.size {
+        4 * (curve[at].angle - curve[start].angle) <= 5 * largest
       })
-      and every at in stop..curve.size { 4 * (curve[stop].angle - curve[at].angle) <= largest }
+      and every at in shut_off..curve.size {
+        4 * (curve[shut_off].angle - curve[at].angle) <= largest
+      }
   }
 
   judge(curve, windows)
@@ -96,19 +104,20 @@ pub fn judge_spinning(curve: [Sample], windows: Spec) -> Report {
 // again before shut-off.
 pub fn judge_loosening(curve: [Sample], windows: Spec) -> Report {
   claim if succeeds and result.passed() {
-    result.threshold_sample is some(snug)
-      and result.shut_off_sample is some(stop)
-      and stays_snug(curve, windows, snug, stop)
+    result.threshold_sample is some(start)
+      and result.shut_off_sample is some(shut_off)
+      and keeps_torque(curve, windows, start, shut_off)
   }
 
   judge(curve, windows)
 }
 
-// Whether the torque keeps to the threshold or above, from any sample past the span up to `stop`.
-spec fn stays_snug(curve: [Sample], windows: Spec, snug: Int, stop: Int) -> Bool {
-  0 <= snug <= stop < curve.size and every past in snug..=stop {
-    if curve[past].angle > curve[snug].angle + windows.gradient.span.max {
-      every at in past..=stop { curve[at].torque >= windows.threshold_torque }
+// Whether the torque keeps to the threshold or above, from any sample past the span up to
+// `shut_off`.
+spec fn keeps_torque(curve: [Sample], windows: Spec, start: Int, shut_off: Int) -> Bool {
+  0 <= start <= shut_off < curve.size and every past in start..=shut_off {
+    if curve[past].angle > curve[start].angle + windows.gradient.span.max {
+      every at in past..=shut_off { curve[at].torque >= windows.threshold_torque }
     }
   }
 }
@@ -116,38 +125,40 @@ spec fn stays_snug(curve: [Sample], windows: Spec, snug: Int, stop: Int) -> Bool
 // Final torque and final angle are read at the same sample, and no later sample has more torque.
 pub fn judge_at_shut_off(curve: [Sample], windows: Spec) -> Report {
   claim if succeeds { (result.shut_off_sample is none) == (curve.size == 0) }
-  claim if succeeds and result.shut_off_sample is some(stop) {
-    stop < curve.size
+  claim if succeeds and result.shut_off_sample is some(shut_off) {
+    shut_off < curve.size
       and (result.torque is :passed)
-        == (curve[stop].torque >= windows.final_torque.min
+        == (curve[shut_off].torque >= windows.final_torque.min
           and is_never_overloaded(curve, windows)
-          and if result.threshold_sample is some(snug) { stays_snug(curve, windows, snug, stop) })
-      and (result.angle is :passed)
-        == (result.threshold_sample is some(snug)
-          and is_turned_within(curve, snug, stop, windows.final_angle)
-          and every at in snug..stop {
-            curve[at].angle <= curve[snug].angle + windows.final_angle.max
+          and if result.threshold_sample is some(start) {
+            keeps_torque(curve, windows, start, shut_off)
           })
-      and every at in stop..curve.size { curve[at].torque <= curve[stop].torque }
+      and (result.angle is :passed)
+        == (result.threshold_sample is some(start)
+          and is_turned_within(curve, start, shut_off, windows.final_angle)
+          and every at in start..shut_off {
+            curve[at].angle <= curve[start].angle + windows.final_angle.max
+          })
+      and every at in shut_off..curve.size { curve[at].torque <= curve[shut_off].torque }
   }
 
   // Nothing is cut off without a release, and nothing that's further than it from shut-off.
-  claim if succeeds and result.shut_off_sample is some(stop) {
-    every at in stop + 1..curve.size {
+  claim if succeeds and result.shut_off_sample is some(shut_off) {
+    every at in shut_off + 1..curve.size {
       windows.release is some(release)
-        and -release <= curve[at].angle - curve[stop].angle <= release
+        and -release <= curve[at].angle - curve[shut_off].angle <= release
     }
   }
 
   // No bolt passes that was turned back through any angle in the span before shut-off.
   claim if succeeds
       and result.passed()
-      and result.threshold_sample is some(snug)
-      and result.shut_off_sample is some(stop) {
-    every at in snug + 1..=stop {
+      and result.threshold_sample is some(start)
+      and result.shut_off_sample is some(shut_off) {
+    every at in start + 1..=shut_off {
       if curve[at].angle < curve[at - 1].angle {
-        curve[at - 1].angle < curve[snug].angle + windows.gradient.span.min
-          or curve[at].angle > curve[snug].angle + windows.gradient.span.max
+        curve[at - 1].angle < curve[start].angle + windows.gradient.span.min
+          or curve[at].angle > curve[start].angle + windows.gradient.span.max
       }
     }
   }
@@ -156,11 +167,11 @@ pub fn judge_at_shut_off(curve: [Sample], windows: Spec) -> Report {
   claim if succeeds
       and result.passed()
       and windows.gradient.chord is some(chord)
-      and result.threshold_sample is some(snug)
-      and result.shut_off_sample is some(stop) {
-    every at in snug + 1..=stop {
+      and result.threshold_sample is some(start)
+      and result.shut_off_sample is some(shut_off) {
+    every at in start + 1..=shut_off {
       if curve[at - 1].angle <= curve[at].angle {
-        is_short_step(curve, windows.gradient.span, snug, chord, at)
+        is_short_step(curve, windows.gradient.span, start, chord, at)
       }
     }
   }
@@ -174,45 +185,47 @@ pub fn judge_as_if_cut(curve: [Sample], windows: Spec) -> Bool {
   claim if jointwindow.is_sound(windows) { succeeds and result }
 
   report = judge(curve, windows)
-  stop = report.shut_off_sample else return curve.is_empty()
-  report == judge(curve[..stop + 1], Spec { ..windows, release: none })
+  shut_off = report.shut_off_sample else return curve.is_empty()
+  report == judge(curve[..shut_off + 1], Spec { ..windows, release: none })
 }
 
-// A good bolt isn't scrapped for being recorded as the tool lets go, at sample `stop`, so long as
-// that's within the release. It may be in the span.
-pub fn judge_released_bolt(curve: [Sample], windows: Spec, snug: Size, stop: Size) -> Report {
-  require snug <= stop < curve.size
+// A good bolt isn't scrapped for being recorded as the tool lets go, at sample `shut_off`, so long
+// as that's within the release. It may be in the span.
+pub fn judge_released_bolt(curve: [Sample], windows: Spec, start: Size, shut_off: Size) -> Report {
+  require start <= shut_off < curve.size
 
   spec release = windows.release else -1
-  spec is_let_go = (every at in snug..stop { curve[at].torque <= curve[stop].torque })
-    and (every at in stop + 1..curve.size { curve[at].torque < curve[stop].torque })
-    and every at in stop..curve.size {
-      every other in snug..curve.size { curve[other].angle - curve[at].angle <= release }
+  spec is_let_go = (every at in start..shut_off { curve[at].torque <= curve[shut_off].torque })
+    and (every at in shut_off + 1..curve.size { curve[at].torque < curve[shut_off].torque })
+    and every at in shut_off..curve.size {
+      every other in start..curve.size { curve[other].angle - curve[at].angle <= release }
     }
 
-  claim if jointwindow.is_sound(windows) and is_first_snug(curve, windows, snug) and is_let_go {
+  claim if jointwindow.is_sound(windows)
+      and first_reaches_threshold(curve, windows, start)
+      and is_let_go {
     succeeds
-      and result.shut_off_sample == stop
+      and result.shut_off_sample == shut_off
       and if windows.gradient.chord is none {
-        if is_good_bolt(curve[..stop + 1], windows, snug)
-            and stays_snug(curve, windows, snug, stop) {
+        if is_good_bolt(curve[..shut_off + 1], windows, start)
+            and keeps_torque(curve, windows, start, shut_off) {
           result.passed()
         }
       }
   }
 
-  proof stays_between(curve, snug, stop)
+  proof angles_stay_in_order(curve, start, shut_off)
   judge(curve, windows)
 }
 
 // A good bolt isn't scrapped, whatever it did before it was snug, and however its torque rose or
 // fell outside the span, so long as it was never overloaded and never came loose.
-pub fn judge_good_bolt(curve: [Sample], windows: Spec, snug: Size) -> Report {
-  spec is_good = is_good_bolt(curve, windows, snug)
+pub fn judge_good_bolt(curve: [Sample], windows: Spec, start: Size) -> Report {
+  spec is_good = is_good_bolt(curve, windows, start)
 
   claim if is_good
       and is_never_overloaded(curve, windows)
-      and stays_snug(curve, windows, snug, curve.size - 1)
+      and keeps_torque(curve, windows, start, curve.size - 1)
       and windows.gradient.chord is none
       and windows.release is none
       and jointwindow.is_sound(windows) {
@@ -222,91 +235,61 @@ pub fn judge_good_bolt(curve: [Sample], windows: Spec, snug: Size) -> Report {
   // Nor is its spec called out of reach, unless the snug sample overshot the final torque.
   claim if is_good { never (fails SpecError.span_past_angle) }
   claim if is_good and fails SpecError.threshold_above_torque {
-    curve[snug].torque > windows.final_torque.max
+    curve[start].torque > windows.final_torque.max
   }
 
   // It never turns back, so it's never past the angle that it ends at.
-  proof if is_good { stays_between(curve, snug, curve.size - 1) }
+  proof if is_good { angles_stay_in_order(curve, start, curve.size - 1) }
   judge(curve, windows)
 }
 
-spec fn is_good_bolt(curve: [Sample], windows: Spec, snug: Int) -> Bool {
-  is_first_snug(curve, windows, snug)
+spec fn is_good_bolt(curve: [Sample], windows: Spec, start: Int) -> Bool {
+  first_reaches_threshold(curve, windows, start)
     and windows.final_torque.min <= curve[curve.size - 1].torque <= windows.final_torque.max
-    and ends_within_angle(curve, windows, snug)
-    and turns_in_span(curve, windows, snug)
-    and every at in snug + 1..curve.size { is_smooth_step(curve, windows, snug, at) }
+    and ends_within_angle(curve, windows, start)
+    and turns_in_span(curve, windows, start)
+    and every at in start + 1..curve.size { is_smooth_step(curve, windows, start, at) }
 }
 
 // With a chord, a bolt that never turns back, leaves no gap, keeps to the band and turns through
-// the whole span, all up to shut-off at sample `stop`, never fails the gradient. Nor does one that
-// stops at the largest final angle instead.
-pub fn judge_noisy_bolt(curve: [Sample], windows: Spec, snug: Size, stop: Size) -> Report {
-  require stop < curve.size
+// the whole span, all up to shut-off at sample `shut_off`, never fails the gradient. Nor does one
+// that stops at the largest final angle instead.
+pub fn judge_noisy_bolt(curve: [Sample], windows: Spec, start: Size, shut_off: Size) -> Report {
+  require shut_off < curve.size
 
-  spec cut = curve[..stop + 1]
+  spec cut = curve[..shut_off + 1]
   spec span = windows.gradient.span
   spec chord = windows.gradient.chord else 0
   spec is_good = windows.gradient.chord is not none
     and jointwindow.is_sound(windows)
-    and is_first_snug(cut, windows, snug)
-    and cut[stop].angle - cut[snug].angle >= min(span.max, windows.final_angle.max)
-    and (every at in snug + 1..cut.size { is_short_step(cut, span, snug, chord, at) })
-    and rises_over_chords(cut, windows, snug, chord)
+    and first_reaches_threshold(cut, windows, start)
+    and cut[shut_off].angle - cut[start].angle >= min(span.max, windows.final_angle.max)
+    and (every at in start + 1..cut.size { is_short_step(cut, span, start, chord, at) })
+    and rises_over_chords(cut, windows, start, chord)
 
   claim if is_good {
-    succeeds and if result.shut_off_sample == stop { result.gradient is :passed }
+    succeeds and if result.shut_off_sample == shut_off { result.gradient is :passed }
   }
 
-  prove if is_good { jointwindow.has_gradient(cut, snug, windows.gradient) } by {
-    covers_two_chords(cut, windows.gradient, snug, chord)
+  prove if is_good { jointwindow.has_gradient(cut, start, windows.gradient) } by {
+    covers_two_chords(cut, windows.gradient, start, chord)
   }
 
   judge(curve, windows)
 }
 
-// There's a sample in the span's first chord and one in its fourth.
-proof fn covers_two_chords(curve: [Sample], band: GradientBand, snug: Int, chord: Int) {
-  require 0 <= snug < curve.size and band.chord == chord and chord >= 1
-  require 0 <= band.span.min and band.span.min + 4 * chord <= band.span.max
-  require curve[curve.size - 1].angle - curve[snug].angle >= band.span.min + 4 * chord
-  require every at in snug + 1..curve.size { is_short_step(curve, band.span, snug, chord, at) }
-
-  claim jointwindow.has_gradient(curve, snug, band)
-
-  early = first_at_angle(curve, snug, curve[snug].angle + band.span.min)
-  late = first_at_angle(curve, snug, curve[snug].angle + band.span.min + 3 * chord)
-  prove early == snug or is_short_step(curve, band.span, snug, chord, early)
-  prove is_short_step(curve, band.span, snug, chord, late)
-  prove early < late and curve[early].angle + 2 * chord <= curve[late].angle
-  prove jointwindow.is_in_span(curve, snug, band.span, early)
-  prove jointwindow.is_in_span(curve, snug, band.span, late)
-}
-
-// The first sample from `from` on that has got to the angle, or else the curve's size.
-spec fn first_at_angle(curve: [Sample], from: Int, angle: Int) -> Int {
-  require 0 <= from <= curve.size
-  decreases curve.size - from
-
-  claim from <= result <= curve.size and every at in from..result { curve[at].angle < angle }
-  claim result == curve.size or curve[result].angle >= angle
-
-  if from == curve.size or curve[from].angle >= angle { return from }
-  first_at_angle(curve, from + 1, angle)
-}
-
 // It doesn't go back, and it's no longer than a chord once it's cut to the span.
-spec fn is_short_step(curve: [Sample], span: Limits, snug: Int, chord: Int, at: Int) -> Bool {
-  if not (0 <= snug < at < curve.size) { return false }
-  from = curve[at - 1].angle - curve[snug].angle
-  to = curve[at].angle - curve[snug].angle
+spec fn is_short_step(curve: [Sample], span: Limits, start: Int, chord: Int, at: Int) -> Bool {
+  if not (0 <= start < at < curve.size) { return false }
+  from = curve[at - 1].angle - curve[start].angle
+  to = curve[at].angle - curve[start].angle
   from <= to and min(to, span.max) <= max(from, span.min) + chord
 }
 
-spec fn rises_over_chords(curve: [Sample], windows: Spec, snug: Int, chord: Int) -> Bool {
+spec fn rises_over_chords(curve: [Sample], windows: Spec, start: Int, chord: Int) -> Bool {
   every to in 0..curve.size {
     every from in 0..to {
-      if is_chord_apart(curve, windows, snug, chord, from, to) {
+      if is_chord_apart(curve, windows, start, chord, from, to) {
         rises_in_band(curve[from], curve[to], windows.gradient)
       }
     }
@@ -316,14 +299,14 @@ spec fn rises_over_chords(curve: [Sample], windows: Spec, snug: Int, chord: Int)
 spec fn is_chord_apart(
   curve: [Sample],
   windows: Spec,
-  snug: Int,
+  start: Int,
   chord: Int,
   from: Int,
   to: Int,
 ) -> Bool {
   from < to
-    and is_turned_within(curve, snug, from, windows.gradient.span)
-    and is_turned_within(curve, snug, to, windows.gradient.span)
+    and is_turned_within(curve, start, from, windows.gradient.span)
+    and is_turned_within(curve, start, to, windows.gradient.span)
     and curve[to].angle - curve[from].angle >= chord
 }
 
@@ -333,53 +316,33 @@ pub fn judge_sample(curve: [Sample], windows: Spec, at: Size) -> Report {
   claim if succeeds
       and result.passed()
       and windows.gradient.chord is some(chord)
-      and result.threshold_sample is some(snug)
-      and result.shut_off_sample is some(stop)
-      and at <= stop
-      and is_turned_within(curve, snug, at, windows.gradient.span) {
-    ends_good_gradient(curve[..stop + 1], windows, snug, chord, at)
+      and result.threshold_sample is some(start)
+      and result.shut_off_sample is some(shut_off)
+      and at <= shut_off
+      and is_turned_within(curve, start, at, windows.gradient.span) {
+    ends_good_gradient(curve[..shut_off + 1], windows, start, chord, at)
   }
 
   report = judge(curve, windows)
   spec start = report.threshold_sample else 0
   spec length = windows.gradient.chord else 0
-  spec count = if report.shut_off_sample is some(stop) { stop + 1 } else { 0 }
+  spec count = if report.shut_off_sample is some(shut_off) { shut_off + 1 } else { 0 }
   proof is_far_from_an_end(curve[..count], windows, start, length, at)
   report
 }
 
-spec fn ends_good_gradient(curve: [Sample], windows: Spec, snug: Int, chord: Int, at: Int) -> Bool {
+spec fn ends_good_gradient(
+  curve: [Sample],
+  windows: Spec,
+  start: Int,
+  chord: Int,
+  at: Int,
+) -> Bool {
   any other in 0..curve.size {
-    (is_chord_apart(curve, windows, snug, chord, other, at)
+    (is_chord_apart(curve, windows, start, chord, other, at)
         and rises_in_band(curve[other], curve[at], windows.gradient))
-      or (is_chord_apart(curve, windows, snug, chord, at, other)
+      or (is_chord_apart(curve, windows, start, chord, at, other)
         and rises_in_band(curve[at], curve[other], windows.gradient))
-  }
-}
-
-// Any sample in the span is a chord or more from one of the two that are two chords apart.
-proof fn is_far_from_an_end(curve: [Sample], windows: Spec, snug: Int, chord: Int, at: Int) {
-  spec is_passed = windows.gradient.chord == chord
-    and chord >= 1
-    and is_turned_within(curve, snug, at, windows.gradient.span)
-    and jointwindow.keeps_to_band(curve, snug, windows.gradient, curve.size)
-    and jointwindow.has_gradient(curve, snug, windows.gradient)
-
-  claim if is_passed { ends_good_gradient(curve, windows, snug, chord, at) }
-
-  if not is_passed { return }
-  prove every to in 0..curve.size {
-    every from in 0..to {
-      if is_chord_apart(curve, windows, snug, 2 * chord, from, to) {
-        ends_good_gradient(curve, windows, snug, chord, at)
-      }
-    }
-  } by {
-    // The angle never goes back between this sample and either end.
-    stays_between(curve, min(from, at), max(from, at))
-    stays_between(curve, min(to, at), max(to, at))
-    prove is_chord_apart(curve, windows, snug, chord, from, at)
-      or is_chord_apart(curve, windows, snug, chord, at, to)
   }
 }
 
@@ -393,49 +356,50 @@ pub fn judge_fully_tightened(curve: [Sample], windows: Spec) -> Report {
   // One that's sampled at every angle, and shuts off at the largest final angle or later, has a
   // gradient in the span.
   claim if succeeds
-      and result.threshold_sample is some(snug)
-      and result.shut_off_sample is some(stop)
-      and curve[stop].angle - curve[snug].angle >= windows.final_angle.max
-      and every at in snug..curve.size { curve[at].angle == curve[snug].angle + (at - snug) } {
-    turns_in_span(curve, windows, snug)
+      and result.threshold_sample is some(start)
+      and result.shut_off_sample is some(shut_off)
+      and curve[shut_off].angle - curve[start].angle >= windows.final_angle.max
+      and every at in start..curve.size { curve[at].angle == curve[start].angle + (at - start) } {
+    turns_in_span(curve, windows, start)
       and result.gradient is not :failed(Failure { reason: :no_gradient, .. })
   }
 
   judge(curve, windows)
 }
 
-spec fn is_first_snug(curve: [Sample], windows: Spec, snug: Int) -> Bool {
-  0 <= snug < curve.size and every at in 0..=snug {
-    (curve[at].torque >= windows.threshold_torque) == (at == snug)
+spec fn first_reaches_threshold(curve: [Sample], windows: Spec, start: Int) -> Bool {
+  0 <= start < curve.size and every at in 0..=start {
+    (curve[at].torque >= windows.threshold_torque) == (at == start)
   }
 }
 
-spec fn ends_within_angle(curve: [Sample], windows: Spec, snug: Int) -> Bool {
-  is_turned_within(curve, snug, curve.size - 1, windows.final_angle)
+spec fn ends_within_angle(curve: [Sample], windows: Spec, start: Int) -> Bool {
+  is_turned_within(curve, start, curve.size - 1, windows.final_angle)
 }
 
-spec fn turns_in_span(curve: [Sample], windows: Spec, snug: Int) -> Bool {
+spec fn turns_in_span(curve: [Sample], windows: Spec, start: Int) -> Bool {
   any to in 0..curve.size {
     any from in 0..to {
-      is_turned_within(curve, snug, from, windows.gradient.span)
-        and is_turned_within(curve, snug, to, windows.gradient.span)
+      is_turned_within(curve, start, from, windows.gradient.span)
+        and is_turned_within(curve, start, to, windows.gradient.span)
         and curve[from].angle < curve[to].angle
     }
   }
 }
 
-spec fn is_smooth_step(curve: [Sample], windows: Spec, snug: Int, at: Int) -> Bool {
+spec fn is_smooth_step(curve: [Sample], windows: Spec, start: Int, at: Int) -> Bool {
   span = windows.gradient.span
   0 < at < curve.size
     and curve[at].angle >= curve[at - 1].angle
-    and if is_turned_within(curve, snug, at - 1, span) and is_turned_within(curve, snug, at, span) {
-      rises_in_band(curve[at - 1], curve[at], windows.gradient)
-    }
+    and if is_turned_within(curve, start, at - 1, span)
+        and is_turned_within(curve, start, at, span) {
+          rises_in_band(curve[at - 1], curve[at], windows.gradient)
+        }
 }
 
-spec fn is_turned_within(curve: [Sample], snug: Int, at: Int, limits: Limits) -> Bool {
-  0 <= snug <= at < curve.size
-    and curve[snug].angle + limits.min <= curve[at].angle <= curve[snug].angle + limits.max
+spec fn is_turned_within(curve: [Sample], start: Int, at: Int, limits: Limits) -> Bool {
+  0 <= start <= at < curve.size
+    and curve[start].angle + limits.min <= curve[at].angle <= curve[start].angle + limits.max
 }
 
 // In a joint that passed, the gradient between any two samples in the span is in the band, however
@@ -449,9 +413,9 @@ pub fn judge_stretch(curve: [Sample], windows: Spec, from: Size, to: Size) -> Re
   claim if succeeds
       and result.passed()
       and result.threshold_sample is some(start)
-      and result.shut_off_sample is some(stop)
+      and result.shut_off_sample is some(shut_off)
       and start <= from
-      and to <= stop {
+      and to <= shut_off {
     if band.span.min <= curve[from].angle - curve[start].angle <= band.span.max
         and band.span.min <= curve[to].angle - curve[start].angle <= band.span.max {
       (band.chord is some(chord) and 0 <= curve[to].angle - curve[from].angle < chord)
@@ -460,7 +424,7 @@ pub fn judge_stretch(curve: [Sample], windows: Spec, from: Size, to: Size) -> Re
   }
 
   report = judge(curve, windows)
-  proof stays_between(curve, from, to)
+  proof angles_stay_in_order(curve, from, to)
   proof steps_add_up(curve, band, from, to)
   report
 }
@@ -471,27 +435,6 @@ spec fn rises_in_band(from: Sample, to: Sample, band: GradientBand) -> Bool {
     and run * band.rise.min <= (to.torque - from.torque) * band.per_angle <= run * band.rise.max
 }
 
-// A bolt that doesn't turn back between two samples in the span can't have left it.
-proof fn stays_between(curve: [Sample], from: Int, to: Int) {
-  require 0 <= from <= to < curve.size
-
-  claim if every at in from + 1..to + 1 { curve[at - 1].angle <= curve[at].angle } {
-    every at in from..to + 1 { curve[from].angle <= curve[at].angle <= curve[to].angle }
-  }
-
-  if from < to { stays_between(curve, from, to - 1) }
-}
-
-proof fn steps_add_up(curve: [Sample], band: GradientBand, from: Int, to: Int) {
-  require 0 <= from <= to < curve.size
-
-  claim if every at in from + 1..to + 1 { rises_in_band(curve[at - 1], curve[at], band) } {
-    rises_in_band(curve[from], curve[to], band)
-  }
-
-  if from < to { steps_add_up(curve, band, from, to - 1) }
-}
-
 // Nobody is sent looking for a fault that isn't there. A gradient that's called too low or too high
 // is outside the band, and between two samples in the span: the two that it names, a chord or more
 // apart, or with no chord, the one that it names and the one before.
@@ -499,24 +442,24 @@ pub fn blame_gradient(curve: [Sample], windows: Spec) -> Report {
   claim if succeeds
       and result.gradient is :failed(failure)
       and failure.reason is :too_low | :too_high {
-    result.threshold_sample is some(snug)
+    result.threshold_sample is some(start)
       and failure.sample is some(at)
       and if windows.gradient.chord is some(chord) {
         failure.measured_from is some(from)
-          and leaves_band(curve, windows, snug, from, at)
+          and leaves_band(curve, windows, start, from, at)
           and curve[from].angle + chord <= curve[at].angle
       } else {
-        leaves_band(curve, windows, snug, at - 1, at)
+        leaves_band(curve, windows, start, at - 1, at)
       }
   }
 
   judge(curve, windows)
 }
 
-spec fn leaves_band(curve: [Sample], windows: Spec, snug: Int, from: Int, to: Int) -> Bool {
+spec fn leaves_band(curve: [Sample], windows: Spec, start: Int, from: Int, to: Int) -> Bool {
   from < to
-    and is_turned_within(curve, snug, from, windows.gradient.span)
-    and is_turned_within(curve, snug, to, windows.gradient.span)
+    and is_turned_within(curve, start, from, windows.gradient.span)
+    and is_turned_within(curve, start, to, windows.gradient.span)
     and not rises_in_band(curve[from], curve[to], windows.gradient)
 }
 
