@@ -9,81 +9,75 @@ import ./jointwindow {
   Failure, GradientBand, Limits, Report, Sample, Spec, SpecError, evaluate, judge,
 }
 
-// A bolt that's loose, overtightened or never snug isn't let through. With a release, what's said
-// here of a spec with none holds up to shut-off, which `judge_at_shut_off` claims.
-pub fn is_let_through(curve: [Sample], windows: Spec) -> Bool {
-  claim if succeeds and result and windows.release is none {
-    curve.last() is some(last)
-      and windows.final_torque.min <= last.torque <= windows.final_torque.max
-  }
-
-  claim if succeeds and result {
-    any sample in curve { sample.torque >= windows.threshold_torque }
-  }
-
-  // Nor is one that turned too little or too far after it was snug, or whose gradient wasn't seen.
-  claim if succeeds and result {
-    every start in 0..curve.size {
-      if first_reaches_threshold(curve, windows, start) {
-        turns_in_span(curve, windows, start)
-          and if windows.release is none { ends_within_angle(curve, windows, start) }
-      }
+// The threshold sample is the first at or above the threshold torque. A joint with none fails.
+pub fn counts_angle_from_threshold(curve: [Sample], windows: Spec) -> Report {
+  claim if succeeds {
+    if result.threshold_sample is some(start) {
+      first_reaches_threshold(curve, windows, start)
+    } else {
+      not result.passed() and every sample in curve { sample.torque < windows.threshold_torque }
     }
-  }
-
-  // Nor is one that was turned back through any angle in the span, whatever was sampled.
-  claim if succeeds and result and windows.release is none {
-    every start in 0..curve.size {
-      every at in start + 1..curve.size {
-        if first_reaches_threshold(curve, windows, start)
-            and curve[at].angle < curve[at - 1].angle {
-          curve[at - 1].angle < curve[start].angle + windows.gradient.span.min
-            or curve[at].angle > curve[start].angle + windows.gradient.span.max
-        }
-      }
-    }
-  }
-
-  // Nor, with a chord, is one that turned through more than a chord of the span unseen.
-  claim if succeeds
-      and result
-      and windows.release is none
-      and windows.gradient.chord is some(chord) {
-    every start in 0..curve.size {
-      every at in start + 1..curve.size {
-        if first_reaches_threshold(curve, windows, start)
-            and curve[at - 1].angle <= curve[at].angle {
-          is_short_step(curve, windows.gradient.span, start, chord, at)
-        }
-      }
-    }
-  }
-
-  judge(curve, windows).passed()
-}
-
-// A bolt that was ever overloaded, or was turned too far before shut-off, isn't let through,
-// however it ended.
-pub fn judge_overload(curve: [Sample], windows: Spec) -> Report {
-  claim if succeeds and result.passed() { is_never_overloaded(curve, windows) }
-  claim if succeeds and result.passed() {
-    result.threshold_sample is some(start)
-      and result.shut_off_sample is some(shut_off)
-      and every at in start..=shut_off {
-        curve[at].angle <= curve[start].angle + windows.final_angle.max
-      }
   }
 
   judge(curve, windows)
 }
 
-spec fn is_never_overloaded(curve: [Sample], windows: Spec) -> Bool {
-  every sample in curve { sample.torque <= windows.final_torque.max }
+// Any curve with a sample has a shut-off, and no later sample has more torque.
+pub fn no_more_torque_after_shut_off(curve: [Sample], windows: Spec) -> Report {
+  claim if succeeds { (result.shut_off_sample is none) == (curve.size == 0) }
+  claim if succeeds and result.shut_off_sample is some(shut_off) {
+    shut_off < curve.size
+      and every at in shut_off..curve.size { curve[at].torque <= curve[shut_off].torque }
+  }
+
+  judge(curve, windows)
+}
+
+// Nothing is cut off without a release, and nothing that's further than it from shut-off.
+pub fn cuts_off_only_the_release(curve: [Sample], windows: Spec) -> Report {
+  claim if succeeds and result.shut_off_sample is some(shut_off) {
+    every at in shut_off + 1..curve.size {
+      windows.release is some(release)
+        and -release <= curve[at].angle - curve[shut_off].angle <= release
+    }
+  }
+
+  judge(curve, windows)
+}
+
+// The torque passes exactly when the bolt is tight enough at shut-off, was never overloaded, and
+// didn't come loose once it had been past the span, however it was tightened again.
+pub fn torque_passes_when_tight_and_unharmed(curve: [Sample], windows: Spec) -> Report {
+  claim if succeeds and result.shut_off_sample is some(shut_off) {
+    (result.torque is :passed)
+      == (curve[shut_off].torque >= windows.final_torque.min
+        and is_never_overloaded(curve, windows)
+        and if result.threshold_sample is some(start) {
+          keeps_torque(curve, windows, start, shut_off)
+        })
+  }
+
+  judge(curve, windows)
+}
+
+// The angle passes exactly when it's within its limits at shut-off, and was never past the largest
+// before then.
+pub fn angle_passes_when_turned_within_limits(curve: [Sample], windows: Spec) -> Report {
+  claim if succeeds and result.shut_off_sample is some(shut_off) {
+    (result.angle is :passed)
+      == (result.threshold_sample is some(start)
+        and is_turned_within(curve, start, shut_off, windows.final_angle)
+        and every at in start..shut_off {
+          curve[at].angle <= curve[start].angle + windows.final_angle.max
+        })
+  }
+
+  judge(curve, windows)
 }
 
 // No release hides a bolt that spun on or was backed right off. One that's let through never turned
 // more than a quarter past its largest final angle, or went back that far from shut-off.
-pub fn judge_spinning(curve: [Sample], windows: Spec) -> Report {
+pub fn never_passes_spinning(curve: [Sample], windows: Spec) -> Report {
   spec largest = windows.final_angle.max
 
   claim if succeeds and result.passed() {
@@ -100,16 +94,52 @@ pub fn judge_spinning(curve: [Sample], windows: Spec) -> Report {
   judge(curve, windows)
 }
 
-// A bolt that came loose once it had been past the span isn't let through, however it was tightened
-// again before shut-off.
-pub fn judge_loosening(curve: [Sample], windows: Spec) -> Report {
+// No joint passes unless its bolt turned forward between two samples in the span, by shut-off.
+pub fn never_passes_without_a_gradient(curve: [Sample], windows: Spec) -> Report {
   claim if succeeds and result.passed() {
     result.threshold_sample is some(start)
       and result.shut_off_sample is some(shut_off)
-      and keeps_torque(curve, windows, start, shut_off)
+      and turns_in_span(curve[..shut_off + 1], windows, start)
   }
 
   judge(curve, windows)
+}
+
+// No joint passes whose bolt was turned back through any angle in the span before shut-off,
+// whatever was sampled.
+pub fn never_passes_turning_back(curve: [Sample], windows: Spec) -> Report {
+  claim if succeeds and result.passed() {
+    result.threshold_sample is some(start)
+      and result.shut_off_sample is some(shut_off)
+      and every at in start + 1..=shut_off {
+        if curve[at].angle < curve[at - 1].angle {
+          curve[at - 1].angle < curve[start].angle + windows.gradient.span.min
+            or curve[at].angle > curve[start].angle + windows.gradient.span.max
+        }
+      }
+  }
+
+  judge(curve, windows)
+}
+
+// With a chord, no joint passes whose bolt turned through more than a chord of the span unseen,
+// before shut-off.
+pub fn never_passes_a_gap(curve: [Sample], windows: Spec) -> Report {
+  claim if succeeds and result.passed() and windows.gradient.chord is some(chord) {
+    result.threshold_sample is some(start)
+      and result.shut_off_sample is some(shut_off)
+      and every at in start + 1..=shut_off {
+        if curve[at - 1].angle <= curve[at].angle {
+          is_short_step(curve, windows.gradient.span, start, chord, at)
+        }
+      }
+  }
+
+  judge(curve, windows)
+}
+
+spec fn is_never_overloaded(curve: [Sample], windows: Spec) -> Bool {
+  every sample in curve { sample.torque <= windows.final_torque.max }
 }
 
 // Whether the torque keeps to the threshold or above, from any sample past the span up to
@@ -120,63 +150,6 @@ spec fn keeps_torque(curve: [Sample], windows: Spec, start: Int, shut_off: Int) 
       every at in past..=shut_off { curve[at].torque >= windows.threshold_torque }
     }
   }
-}
-
-// Final torque and final angle are read at the same sample, and no later sample has more torque.
-pub fn judge_at_shut_off(curve: [Sample], windows: Spec) -> Report {
-  claim if succeeds { (result.shut_off_sample is none) == (curve.size == 0) }
-  claim if succeeds and result.shut_off_sample is some(shut_off) {
-    shut_off < curve.size
-      and (result.torque is :passed)
-        == (curve[shut_off].torque >= windows.final_torque.min
-          and is_never_overloaded(curve, windows)
-          and if result.threshold_sample is some(start) {
-            keeps_torque(curve, windows, start, shut_off)
-          })
-      and (result.angle is :passed)
-        == (result.threshold_sample is some(start)
-          and is_turned_within(curve, start, shut_off, windows.final_angle)
-          and every at in start..shut_off {
-            curve[at].angle <= curve[start].angle + windows.final_angle.max
-          })
-      and every at in shut_off..curve.size { curve[at].torque <= curve[shut_off].torque }
-  }
-
-  // Nothing is cut off without a release, and nothing that's further than it from shut-off.
-  claim if succeeds and result.shut_off_sample is some(shut_off) {
-    every at in shut_off + 1..curve.size {
-      windows.release is some(release)
-        and -release <= curve[at].angle - curve[shut_off].angle <= release
-    }
-  }
-
-  // No bolt passes that was turned back through any angle in the span before shut-off.
-  claim if succeeds
-      and result.passed()
-      and result.threshold_sample is some(start)
-      and result.shut_off_sample is some(shut_off) {
-    every at in start + 1..=shut_off {
-      if curve[at].angle < curve[at - 1].angle {
-        curve[at - 1].angle < curve[start].angle + windows.gradient.span.min
-          or curve[at].angle > curve[start].angle + windows.gradient.span.max
-      }
-    }
-  }
-
-  // With a chord, no bolt passes that turned through more than one of the span unseen.
-  claim if succeeds
-      and result.passed()
-      and windows.gradient.chord is some(chord)
-      and result.threshold_sample is some(start)
-      and result.shut_off_sample is some(shut_off) {
-    every at in start + 1..=shut_off {
-      if curve[at - 1].angle <= curve[at].angle {
-        is_short_step(curve, windows.gradient.span, start, chord, at)
-      }
-    }
-  }
-
-  judge(curve, windows)
 }
 
 // Nothing after shut-off is judged. A station gets the same report if it cuts the curve there by
