@@ -1,5 +1,6 @@
-// What must never happen on the line, in a quality engineer's terms and by the public calls alone.
-// This file is only here for its proofs, and the package's users can't import it.
+// The package's promises, in a quality engineer's terms and by the public calls alone. Each
+// function is named for one promise, and makes the call that it's about. This file is only here for
+// its proofs, and the package's users can't import it.
 //
 // As in the package, `start` is the threshold sample, and `shut_off` is where the tool shut off.
 part proofs/lemmas
@@ -8,6 +9,8 @@ import json
 import ./jointwindow {
   Failure, GradientBand, Limits, Report, Sample, Spec, SpecError, evaluate, judge,
 }
+
+// Where a curve is read
 
 // The threshold sample is the first at or above the threshold torque. A joint with none fails.
 pub fn counts_angle_from_threshold(curve: [Sample], windows: Spec) -> Report {
@@ -45,6 +48,18 @@ pub fn cuts_off_only_the_release(curve: [Sample], windows: Spec) -> Report {
   judge(curve, windows)
 }
 
+// Nothing after shut-off is judged. A station gets the same report if it cuts the curve there by
+// hand, and states no release.
+pub fn judges_as_if_cut_at_shut_off(curve: [Sample], windows: Spec) -> Bool {
+  claim if jointwindow.is_sound(windows) { succeeds and result }
+
+  report = judge(curve, windows)
+  shut_off = report.shut_off_sample else return curve.is_empty()
+  report == judge(curve[..shut_off + 1], Spec { ..windows, release: none })
+}
+
+// When the torque and the angle pass
+
 // The torque passes exactly when the bolt is tight enough at shut-off, was never overloaded, and
 // didn't come loose once it had been past the span, however it was tightened again.
 pub fn torque_passes_when_tight_and_unharmed(curve: [Sample], windows: Spec) -> Report {
@@ -75,6 +90,8 @@ pub fn angle_passes_when_turned_within_limits(curve: [Sample], windows: Spec) ->
   judge(curve, windows)
 }
 
+// What else never passes
+
 // No release hides a bolt that spun on or was backed right off. One that's let through never turned
 // more than a quarter past its largest final angle, or went back that far from shut-off.
 pub fn never_passes_spinning(curve: [Sample], windows: Spec) -> Report {
@@ -103,6 +120,33 @@ pub fn never_passes_without_a_gradient(curve: [Sample], windows: Spec) -> Report
   }
 
   judge(curve, windows)
+}
+
+// In a joint that passed, the gradient between any two samples in the span is in the band, however
+// far apart they are, up to shut-off, unless they're closer than a chord.
+// This says nothing of a step into the first of them, or out of the last.
+pub fn never_passes_a_bad_gradient(curve: [Sample], windows: Spec, from: Size, to: Size) -> Report {
+  require from < to < curve.size
+
+  spec band = windows.gradient
+
+  claim if succeeds
+      and result.passed()
+      and result.threshold_sample is some(start)
+      and result.shut_off_sample is some(shut_off)
+      and start <= from
+      and to <= shut_off {
+    if band.span.min <= curve[from].angle - curve[start].angle <= band.span.max
+        and band.span.min <= curve[to].angle - curve[start].angle <= band.span.max {
+      (band.chord is some(chord) and 0 <= curve[to].angle - curve[from].angle < chord)
+        or rises_in_band(curve[from], curve[to], band)
+    }
+  }
+
+  report = judge(curve, windows)
+  proof angles_stay_in_order(curve, from, to)
+  proof steps_add_up(curve, band, from, to)
+  report
 }
 
 // No joint passes whose bolt was turned back through any angle in the span before shut-off,
@@ -138,33 +182,56 @@ pub fn never_passes_a_gap(curve: [Sample], windows: Spec) -> Report {
   judge(curve, windows)
 }
 
-spec fn is_never_overloaded(curve: [Sample], windows: Spec) -> Bool {
-  every sample in curve { sample.torque <= windows.final_torque.max }
-}
-
-// Whether the torque keeps to the threshold or above, from any sample past the span up to
-// `shut_off`.
-spec fn keeps_torque(curve: [Sample], windows: Spec, start: Int, shut_off: Int) -> Bool {
-  0 <= start <= shut_off < curve.size and every past in start..=shut_off {
-    if curve[past].angle > curve[start].angle + windows.gradient.span.max {
-      every at in past..=shut_off { curve[at].torque >= windows.threshold_torque }
-    }
+// In a joint that passes with a chord, no sample in the span goes unjudged, up to shut-off: it's
+// one end of a gradient over a chord or more, which is in the band.
+pub fn never_passes_an_unjudged_sample(curve: [Sample], windows: Spec, at: Size) -> Report {
+  claim if succeeds
+      and result.passed()
+      and windows.gradient.chord is some(chord)
+      and result.threshold_sample is some(start)
+      and result.shut_off_sample is some(shut_off)
+      and at <= shut_off
+      and is_turned_within(curve, start, at, windows.gradient.span) {
+    ends_good_gradient(curve[..shut_off + 1], windows, start, chord, at)
   }
-}
-
-// Nothing after shut-off is judged. A station gets the same report if it cuts the curve there by
-// hand, and states no release.
-pub fn judge_as_if_cut(curve: [Sample], windows: Spec) -> Bool {
-  claim if jointwindow.is_sound(windows) { succeeds and result }
 
   report = judge(curve, windows)
-  shut_off = report.shut_off_sample else return curve.is_empty()
-  report == judge(curve[..shut_off + 1], Spec { ..windows, release: none })
+  proof if report.threshold_sample is some(start) and report.shut_off_sample is some(shut_off) {
+    is_far_from_an_end(curve[..shut_off + 1], windows, start, windows.gradient.chord else 0, at)
+  }
+
+  report
+}
+
+// A good bolt isn't blamed
+
+// A good bolt isn't scrapped, whatever it did before the threshold, and however its torque rose or
+// fell outside the span, so long as it was never overloaded and never came loose.
+pub fn passes_good_bolt(curve: [Sample], windows: Spec, start: Size) -> Report {
+  spec is_good = is_good_bolt(curve, windows, start)
+
+  claim if is_good
+      and is_never_overloaded(curve, windows)
+      and keeps_torque(curve, windows, start, curve.size - 1)
+      and windows.gradient.chord is none
+      and windows.release is none
+      and jointwindow.is_sound(windows) {
+    succeeds and result.passed()
+  }
+
+  // It never turns back, so it's never past the angle that it ends at.
+  proof if is_good { angles_stay_in_order(curve, start, curve.size - 1) }
+  judge(curve, windows)
 }
 
 // A good bolt isn't scrapped for being recorded as the tool lets go, at sample `shut_off`, so long
 // as that's within the release. It may be in the span.
-pub fn judge_released_bolt(curve: [Sample], windows: Spec, start: Size, shut_off: Size) -> Report {
+pub fn passes_good_bolt_as_tool_lets_go(
+  curve: [Sample],
+  windows: Spec,
+  start: Size,
+  shut_off: Size,
+) -> Report {
   require start <= shut_off < curve.size
 
   spec release = windows.release else -1
@@ -191,43 +258,15 @@ pub fn judge_released_bolt(curve: [Sample], windows: Spec, start: Size, shut_off
   judge(curve, windows)
 }
 
-// A good bolt isn't scrapped, whatever it did before it was snug, and however its torque rose or
-// fell outside the span, so long as it was never overloaded and never came loose.
-pub fn judge_good_bolt(curve: [Sample], windows: Spec, start: Size) -> Report {
-  spec is_good = is_good_bolt(curve, windows, start)
-
-  claim if is_good
-      and is_never_overloaded(curve, windows)
-      and keeps_torque(curve, windows, start, curve.size - 1)
-      and windows.gradient.chord is none
-      and windows.release is none
-      and jointwindow.is_sound(windows) {
-    succeeds and result.passed()
-  }
-
-  // Nor is its spec called out of reach, unless the snug sample overshot the final torque.
-  claim if is_good { never (fails SpecError.span_past_angle) }
-  claim if is_good and fails SpecError.threshold_above_torque {
-    curve[start].torque > windows.final_torque.max
-  }
-
-  // It never turns back, so it's never past the angle that it ends at.
-  proof if is_good { angles_stay_in_order(curve, start, curve.size - 1) }
-  judge(curve, windows)
-}
-
-spec fn is_good_bolt(curve: [Sample], windows: Spec, start: Int) -> Bool {
-  first_reaches_threshold(curve, windows, start)
-    and windows.final_torque.min <= curve[curve.size - 1].torque <= windows.final_torque.max
-    and ends_within_angle(curve, windows, start)
-    and turns_in_span(curve, windows, start)
-    and every at in start + 1..curve.size { is_smooth_step(curve, windows, start, at) }
-}
-
 // With a chord, a bolt that never turns back, leaves no gap, keeps to the band and turns through
-// the whole span, all up to shut-off at sample `shut_off`, never fails the gradient. Nor does one
+// the whole span, all up to shut-off, never fails the gradient. Nor does one
 // that stops at the largest final angle instead.
-pub fn judge_noisy_bolt(curve: [Sample], windows: Spec, start: Size, shut_off: Size) -> Report {
+pub fn passes_noisy_gradient_with_chord(
+  curve: [Sample],
+  windows: Spec,
+  start: Size,
+  shut_off: Size,
+) -> Report {
   require shut_off < curve.size
 
   spec cut = curve[..shut_off + 1]
@@ -251,167 +290,10 @@ pub fn judge_noisy_bolt(curve: [Sample], windows: Spec, start: Size, shut_off: S
   judge(curve, windows)
 }
 
-// It doesn't go back, and it's no longer than a chord once it's cut to the span.
-spec fn is_short_step(curve: [Sample], span: Limits, start: Int, chord: Int, at: Int) -> Bool {
-  if not (0 <= start < at < curve.size) { return false }
-  from = curve[at - 1].angle - curve[start].angle
-  to = curve[at].angle - curve[start].angle
-  from <= to and min(to, span.max) <= max(from, span.min) + chord
-}
-
-spec fn rises_over_chords(curve: [Sample], windows: Spec, start: Int, chord: Int) -> Bool {
-  every to in 0..curve.size {
-    every from in 0..to {
-      if is_chord_apart(curve, windows, start, chord, from, to) {
-        rises_in_band(curve[from], curve[to], windows.gradient)
-      }
-    }
-  }
-}
-
-spec fn is_chord_apart(
-  curve: [Sample],
-  windows: Spec,
-  start: Int,
-  chord: Int,
-  from: Int,
-  to: Int,
-) -> Bool {
-  from < to
-    and is_turned_within(curve, start, from, windows.gradient.span)
-    and is_turned_within(curve, start, to, windows.gradient.span)
-    and curve[to].angle - curve[from].angle >= chord
-}
-
-// In a joint that passes with a chord, no sample in the span goes unjudged, up to shut-off: it's
-// one end of a gradient over a chord or more, which is in the band.
-pub fn judge_sample(curve: [Sample], windows: Spec, at: Size) -> Report {
-  claim if succeeds
-      and result.passed()
-      and windows.gradient.chord is some(chord)
-      and result.threshold_sample is some(start)
-      and result.shut_off_sample is some(shut_off)
-      and at <= shut_off
-      and is_turned_within(curve, start, at, windows.gradient.span) {
-    ends_good_gradient(curve[..shut_off + 1], windows, start, chord, at)
-  }
-
-  report = judge(curve, windows)
-  spec start = report.threshold_sample else 0
-  spec length = windows.gradient.chord else 0
-  spec count = if report.shut_off_sample is some(shut_off) { shut_off + 1 } else { 0 }
-  proof is_far_from_an_end(curve[..count], windows, start, length, at)
-  report
-}
-
-spec fn ends_good_gradient(
-  curve: [Sample],
-  windows: Spec,
-  start: Int,
-  chord: Int,
-  at: Int,
-) -> Bool {
-  any other in 0..curve.size {
-    (is_chord_apart(curve, windows, start, chord, other, at)
-        and rises_in_band(curve[other], curve[at], windows.gradient))
-      or (is_chord_apart(curve, windows, start, chord, at, other)
-        and rises_in_band(curve[at], curve[other], windows.gradient))
-  }
-}
-
-// A bolt isn't blamed for missing what its spec puts out of reach.
-pub fn judge_fully_tightened(curve: [Sample], windows: Spec) -> Report {
-  // One that gets up to the largest final torque has reached the threshold.
-  claim if succeeds and any sample in curve { sample.torque >= windows.final_torque.max } {
-    result.threshold_sample is not none
-  }
-
-  // One that's sampled at every angle, and shuts off at the largest final angle or later, has a
-  // gradient in the span.
-  claim if succeeds
-      and result.threshold_sample is some(start)
-      and result.shut_off_sample is some(shut_off)
-      and curve[shut_off].angle - curve[start].angle >= windows.final_angle.max
-      and every at in start..curve.size { curve[at].angle == curve[start].angle + (at - start) } {
-    turns_in_span(curve, windows, start)
-      and result.gradient is not :failed(Failure { reason: :no_gradient, .. })
-  }
-
-  judge(curve, windows)
-}
-
-spec fn first_reaches_threshold(curve: [Sample], windows: Spec, start: Int) -> Bool {
-  0 <= start < curve.size and every at in 0..=start {
-    (curve[at].torque >= windows.threshold_torque) == (at == start)
-  }
-}
-
-spec fn ends_within_angle(curve: [Sample], windows: Spec, start: Int) -> Bool {
-  is_turned_within(curve, start, curve.size - 1, windows.final_angle)
-}
-
-spec fn turns_in_span(curve: [Sample], windows: Spec, start: Int) -> Bool {
-  any to in 0..curve.size {
-    any from in 0..to {
-      is_turned_within(curve, start, from, windows.gradient.span)
-        and is_turned_within(curve, start, to, windows.gradient.span)
-        and curve[from].angle < curve[to].angle
-    }
-  }
-}
-
-spec fn is_smooth_step(curve: [Sample], windows: Spec, start: Int, at: Int) -> Bool {
-  span = windows.gradient.span
-  0 < at < curve.size
-    and curve[at].angle >= curve[at - 1].angle
-    and if is_turned_within(curve, start, at - 1, span)
-        and is_turned_within(curve, start, at, span) {
-          rises_in_band(curve[at - 1], curve[at], windows.gradient)
-        }
-}
-
-spec fn is_turned_within(curve: [Sample], start: Int, at: Int, limits: Limits) -> Bool {
-  0 <= start <= at < curve.size
-    and curve[start].angle + limits.min <= curve[at].angle <= curve[start].angle + limits.max
-}
-
-// In a joint that passed, the gradient between any two samples in the span is in the band, however
-// far apart they are, up to shut-off, unless they're closer than a chord.
-// This says nothing of a step into the first of them, or out of the last.
-pub fn judge_stretch(curve: [Sample], windows: Spec, from: Size, to: Size) -> Report {
-  require from < to < curve.size
-
-  spec band = windows.gradient
-
-  claim if succeeds
-      and result.passed()
-      and result.threshold_sample is some(start)
-      and result.shut_off_sample is some(shut_off)
-      and start <= from
-      and to <= shut_off {
-    if band.span.min <= curve[from].angle - curve[start].angle <= band.span.max
-        and band.span.min <= curve[to].angle - curve[start].angle <= band.span.max {
-      (band.chord is some(chord) and 0 <= curve[to].angle - curve[from].angle < chord)
-        or rises_in_band(curve[from], curve[to], band)
-    }
-  }
-
-  report = judge(curve, windows)
-  proof angles_stay_in_order(curve, from, to)
-  proof steps_add_up(curve, band, from, to)
-  report
-}
-
-spec fn rises_in_band(from: Sample, to: Sample, band: GradientBand) -> Bool {
-  run = to.angle - from.angle
-  run >= 0
-    and run * band.rise.min <= (to.torque - from.torque) * band.per_angle <= run * band.rise.max
-}
-
 // Nobody is sent looking for a fault that isn't there. A gradient that's called too low or too high
 // is outside the band, and between two samples in the span: the two that it names, a chord or more
 // apart, or with no chord, the one that it names and the one before.
-pub fn blame_gradient(curve: [Sample], windows: Spec) -> Report {
+pub fn blames_only_a_bad_gradient(curve: [Sample], windows: Spec) -> Report {
   claim if succeeds
       and result.gradient is :failed(failure)
       and failure.reason is :too_low | :too_high {
@@ -429,15 +311,51 @@ pub fn blame_gradient(curve: [Sample], windows: Spec) -> Report {
   judge(curve, windows)
 }
 
-spec fn leaves_band(curve: [Sample], windows: Spec, start: Int, from: Int, to: Int) -> Bool {
-  from < to
-    and is_turned_within(curve, start, from, windows.gradient.span)
-    and is_turned_within(curve, start, to, windows.gradient.span)
-    and not rises_in_band(curve[from], curve[to], windows.gradient)
+// What a spec asks for is within reach
+
+// A spec that a good bolt meets isn't refused as out of reach, unless that bolt's threshold sample
+// overshot the final torque.
+pub fn met_spec_is_not_out_of_reach(curve: [Sample], windows: Spec, start: Size) -> Report {
+  spec is_good = is_good_bolt(curve, windows, start)
+
+  claim if is_good { never (fails SpecError.span_past_angle) }
+  claim if is_good and fails SpecError.threshold_above_torque {
+    curve[start].torque > windows.final_torque.max
+  }
+
+  proof if is_good { angles_stay_in_order(curve, start, curve.size - 1) }
+  judge(curve, windows)
 }
 
+// In a spec that's accepted, a bolt that gets up to the largest final torque has reached the
+// threshold.
+pub fn threshold_is_within_reach(curve: [Sample], windows: Spec) -> Report {
+  claim if succeeds and any sample in curve { sample.torque >= windows.final_torque.max } {
+    result.threshold_sample is not none
+  }
+
+  judge(curve, windows)
+}
+
+// In a spec that's accepted, a bolt that's sampled at every angle, and shuts off at the largest
+// final angle or later, has a gradient in the span.
+pub fn span_is_within_reach(curve: [Sample], windows: Spec) -> Report {
+  claim if succeeds
+      and result.threshold_sample is some(start)
+      and result.shut_off_sample is some(shut_off)
+      and curve[shut_off].angle - curve[start].angle >= windows.final_angle.max
+      and every at in start..curve.size { curve[at].angle == curve[start].angle + (at - start) } {
+    turns_in_span(curve, windows, start)
+      and result.gradient is not :failed(Failure { reason: :no_gradient, .. })
+  }
+
+  judge(curve, windows)
+}
+
+// Looking up a spec, and saving a result
+
 // A joint is never judged by another joint's spec, or without one.
-pub fn evaluate_in(specs: Map<Text, Spec>, curve: [Sample], joint_id: Str) -> Report {
+pub fn uses_the_joints_own_spec(specs: Map<Text, Spec>, curve: [Sample], joint_id: Str) -> Report {
   claim if specs.get(joint_id) is some(windows) {
     succeeds == jointwindow.is_sound(windows)
       and if succeeds { jointwindow.is_report_of(result, curve, windows) }
@@ -457,7 +375,7 @@ pub port Lookup {
 pub data LookupFailure { code: Int }
 
 // Whatever the lookup answers, it's asked once, for this joint, and that answer alone decides.
-pub fn evaluate_by_port(curve: [Sample], joint_id: Str) -> Report {
+pub fn asks_lookup_once_and_obeys_it(curve: [Sample], joint_id: Str) -> Report {
   claim Lookup.find.calls.size == 1
   claim before Lookup.find(id) { id == joint_id }
   claim every Lookup.find(_) returned answer {
@@ -480,7 +398,128 @@ pub fn evaluate_by_port(curve: [Sample], joint_id: Str) -> Report {
 }
 
 // Nothing is lost when a result is saved.
-pub proof fn reads_back(report: Report, problem: SpecError) {
+pub proof fn saved_results_read_back(report: Report, problem: SpecError) {
   claim json.try_decode<Report>(json.encode(report)) == report
   claim json.try_decode<SpecError>(json.encode(problem)) == problem
+}
+
+// The terms that the promises are written in. They're kept apart from the package's own, so that
+// one slip can't change both.
+
+spec fn first_reaches_threshold(curve: [Sample], windows: Spec, start: Int) -> Bool {
+  0 <= start < curve.size and every at in 0..=start {
+    (curve[at].torque >= windows.threshold_torque) == (at == start)
+  }
+}
+
+spec fn is_turned_within(curve: [Sample], start: Int, at: Int, limits: Limits) -> Bool {
+  0 <= start <= at < curve.size
+    and curve[start].angle + limits.min <= curve[at].angle <= curve[start].angle + limits.max
+}
+
+spec fn ends_within_angle(curve: [Sample], windows: Spec, start: Int) -> Bool {
+  is_turned_within(curve, start, curve.size - 1, windows.final_angle)
+}
+
+spec fn is_never_overloaded(curve: [Sample], windows: Spec) -> Bool {
+  every sample in curve { sample.torque <= windows.final_torque.max }
+}
+
+// Whether the torque keeps to the threshold or above, from any sample past the span up to
+// `shut_off`.
+spec fn keeps_torque(curve: [Sample], windows: Spec, start: Int, shut_off: Int) -> Bool {
+  0 <= start <= shut_off < curve.size and every past in start..=shut_off {
+    if curve[past].angle > curve[start].angle + windows.gradient.span.max {
+      every at in past..=shut_off { curve[at].torque >= windows.threshold_torque }
+    }
+  }
+}
+
+spec fn turns_in_span(curve: [Sample], windows: Spec, start: Int) -> Bool {
+  any to in 0..curve.size {
+    any from in 0..to {
+      is_turned_within(curve, start, from, windows.gradient.span)
+        and is_turned_within(curve, start, to, windows.gradient.span)
+        and curve[from].angle < curve[to].angle
+    }
+  }
+}
+
+spec fn rises_in_band(from: Sample, to: Sample, band: GradientBand) -> Bool {
+  run = to.angle - from.angle
+  run >= 0
+    and run * band.rise.min <= (to.torque - from.torque) * band.per_angle <= run * band.rise.max
+}
+
+spec fn leaves_band(curve: [Sample], windows: Spec, start: Int, from: Int, to: Int) -> Bool {
+  from < to
+    and is_turned_within(curve, start, from, windows.gradient.span)
+    and is_turned_within(curve, start, to, windows.gradient.span)
+    and not rises_in_band(curve[from], curve[to], windows.gradient)
+}
+
+spec fn is_smooth_step(curve: [Sample], windows: Spec, start: Int, at: Int) -> Bool {
+  span = windows.gradient.span
+  0 < at < curve.size
+    and curve[at].angle >= curve[at - 1].angle
+    and if is_turned_within(curve, start, at - 1, span)
+        and is_turned_within(curve, start, at, span) {
+          rises_in_band(curve[at - 1], curve[at], windows.gradient)
+        }
+}
+
+spec fn is_good_bolt(curve: [Sample], windows: Spec, start: Int) -> Bool {
+  first_reaches_threshold(curve, windows, start)
+    and windows.final_torque.min <= curve[curve.size - 1].torque <= windows.final_torque.max
+    and ends_within_angle(curve, windows, start)
+    and turns_in_span(curve, windows, start)
+    and every at in start + 1..curve.size { is_smooth_step(curve, windows, start, at) }
+}
+
+// Whether the step that ends at sample `at` doesn't go back, and is no longer than a chord once
+// it's cut to the span.
+spec fn is_short_step(curve: [Sample], span: Limits, start: Int, chord: Int, at: Int) -> Bool {
+  if not (0 <= start < at < curve.size) { return false }
+  from = curve[at - 1].angle - curve[start].angle
+  to = curve[at].angle - curve[start].angle
+  from <= to and min(to, span.max) <= max(from, span.min) + chord
+}
+
+spec fn is_chord_apart(
+  curve: [Sample],
+  windows: Spec,
+  start: Int,
+  chord: Int,
+  from: Int,
+  to: Int,
+) -> Bool {
+  from < to
+    and is_turned_within(curve, start, from, windows.gradient.span)
+    and is_turned_within(curve, start, to, windows.gradient.span)
+    and curve[to].angle - curve[from].angle >= chord
+}
+
+spec fn rises_over_chords(curve: [Sample], windows: Spec, start: Int, chord: Int) -> Bool {
+  every to in 0..curve.size {
+    every from in 0..to {
+      if is_chord_apart(curve, windows, start, chord, from, to) {
+        rises_in_band(curve[from], curve[to], windows.gradient)
+      }
+    }
+  }
+}
+
+spec fn ends_good_gradient(
+  curve: [Sample],
+  windows: Spec,
+  start: Int,
+  chord: Int,
+  at: Int,
+) -> Bool {
+  any other in 0..curve.size {
+    (is_chord_apart(curve, windows, start, chord, other, at)
+        and rises_in_band(curve[other], curve[at], windows.gradient))
+      or (is_chord_apart(curve, windows, start, chord, at, other)
+        and rises_in_band(curve[at], curve[other], windows.gradient))
+  }
 }
