@@ -314,8 +314,6 @@ fn judge_final(
 }
 
 // Judges the gradients between samples in the span: over each step, or else over a chord or more.
-// The angle mustn't go back through any of the span either, or between two samples in it, or
-// straying out of it could hide a fault.
 fn judge_gradient(curve: [Sample], start: Size, band: GradientBand) -> Verdict {
   require start < curve.size
   require band.span.min <= band.span.max and band.rise.min <= band.rise.max
@@ -323,72 +321,175 @@ fn judge_gradient(curve: [Sample], start: Size, band: GradientBand) -> Verdict {
 
   claim is_gradient_verdict(result, curve, start, band)
 
-  origin = curve[start]
-  var first = start, end = curve.size
-  while first < end and not band.span.has(turn(origin, curve[first])) { first += 1 }
-  while first < end and not band.span.has(turn(origin, curve[end - 1])) { end -= 1 }
+  span = place_span(curve, start, band.span)
+  verdict = if band.chord is some(chord) {
+    judge_chords(curve, start, span, band, chord)
+  } else {
+    judge_steps(curve, start, span, band)
+  }
 
-  var starts = Starts { first, end: first, floor: first, ceiling: first }
+  if verdict is not :passed or is_enough_measured(curve, span, band) { return verdict }
 
-  // A step is named by the sample that it ends at. The one into the threshold sample doesn't count.
+  // Too little was measured, and that mustn't count as a pass.
+  for at in start..curve.size {
+    if turn(curve[start], curve[at]) > band.span.max { return failed_at(at, :no_gradient) }
+  }
+
+  failed_at(curve.size - 1, :no_gradient)
+}
+
+// With no chord, fails the first step that turns back, or that's in the span and outside the band.
+// A step is named by the sample that it ends at. The one into the threshold sample doesn't count.
+fn judge_steps(curve: [Sample], start: Size, span: PlacedSpan, band: GradientBand) -> Verdict {
+  proved require is_placed(span, curve, start, band.span) and band.chord is none
+
+  claim is_verdict_on_steps(result, curve, start, span, band)
+
   for at in start + 1..curve.size {
     // The steps so far are good, so a fault that's found is the first.
-    invariant keeps_to_band(curve, start, band, at)
+    invariant is_good_before(curve, start, span, band, at)
 
-    // No step in the span has gone back, so its two ends alone tell how far the bolt turned there.
-    invariant goes_forward(curve, first, min(at, end))
+    if span.is_turned_back(curve, at) { return failed_at(at, :turned_back) }
 
-    // The starts only grow, since a sample that's a chord behind one is as far behind the next.
-    invariant starts.first == first and has_tightest(starts, curve, band)
-    invariant if starts.end > first {
-      band.chord is some(chord)
-        and starts.end < min(at, end)
-        and curve[starts.end - 1].angle + chord <= curve[min(at, end) - 1].angle
-    }
-
-    from = curve[at - 1]
-    to = curve[at]
-    if to.angle < from.angle {
-      if first < at < end or overlap(band.span, origin, to, from) >= 0 {
-        return failed_at(at, :turned_back)
-      }
-    } else if band.chord is some(chord) {
-      if band.span.has(turn(origin, to)) {
-        starts.advance(curve, at, chord, band)
-        if starts.find_fault(curve, at, band) is some(failure) { return :failed(failure) }
-      }
-
-      if overlap(band.span, origin, from, to) > chord { return failed_at(at, :gap) }
-    } else if first < at < end and band.span.has(turn(origin, to)) {
+    if span.surrounds_step(at) and span.has(curve[at]) {
       // The step started in the span too, or an earlier one would have turned back.
-      if gradient_fault(from, to, band) is some(reason) { return failed_at(at, reason) }
+      if gradient_fault(curve[at - 1], curve[at], band) is some(reason) {
+        return failed_at(at, reason)
+      }
     }
+
+    // This sample broke no rule.
+    prove not turns_back(curve, start, band.span, at) and are_in_band(curve, start, band, 0, at)
+  }
+
+  :passed
+}
+
+// With a chord, fails the first sample that turns back, ends a gradient outside the band, or ends a
+// gap. If it does several, that's the order of the reasons.
+fn judge_chords(
+  curve: [Sample],
+  start: Size,
+  span: PlacedSpan,
+  band: GradientBand,
+  chord: Int,
+) -> Verdict {
+  proved require is_placed(span, curve, start, band.span) and band.chord == chord
+  proved require chord >= 1 and band.rise.min <= band.rise.max
+
+  claim is_verdict_on_steps(result, curve, start, span, band)
+
+  var anchors = Anchors {
+    first: span.first,
+    end: span.first,
+    floor: span.first,
+    ceiling: span.first,
+  }
+
+  for at in start + 1..curve.size {
+    // The steps so far are good, so a fault that's found is the first.
+    invariant is_good_before(curve, start, span, band, at)
+
+    // The anchors only grow, since a sample that's a chord behind one is as far behind the next.
+    invariant anchors.first == span.first and has_tightest(anchors, curve, band)
+    invariant if anchors.end > span.first {
+      anchors.end < min(at, span.end)
+        and curve[anchors.end - 1].angle + chord <= curve[min(at, span.end) - 1].angle
+    }
+
+    if span.is_turned_back(curve, at) { return failed_at(at, :turned_back) }
+
+    if span.has(curve[at]) {
+      anchors.advance(curve, at, chord, band)
+      if anchors.find_fault(curve, at, band) is some(failure) { return :failed(failure) }
+    }
+
+    if span.turned_through(curve[at - 1], curve[at]) > chord { return failed_at(at, :gap) }
 
     // This sample broke none of the three rules.
     prove not turns_back(curve, start, band.span, at) and not is_gap(curve, start, band, at)
     prove are_in_band(curve, start, band, 0, at)
   }
 
-  // Over two chords, each sample is a chord or more from the first or the last, and so was judged.
-  enough = if band.chord is some(chord) { 2 * i128(chord) } else { 1 }
-  if first < end and turn(curve[first], curve[end - 1]) >= enough { return :passed }
-
-  // Too little was measured, and that mustn't count as a pass.
-  for at in start..curve.size {
-    if turn(origin, curve[at]) > band.span.max { return failed_at(at, :no_gradient) }
-  }
-
-  failed_at(curve.size - 1, :no_gradient)
+  :passed
 }
 
-// The samples `first..end`, which are in the span and a chord or more behind the one being judged.
-// Each sets a least and a most torque for later samples, along lines with the band's two slopes.
-// Lines of one slope never cross, so only the tightest of each has to be tried: `floor` sets the
-// highest least, and `ceiling` the lowest most. That keeps the time from growing with the chord.
-data Starts { first: Size, end: Size, floor: Size, ceiling: Size }
+// Whether the bolt turned forward in the span at all, or with a chord, by two chords. Over two
+// chords, each sample is a chord or more from the first or the last, and so was judged.
+fn is_enough_measured(curve: [Sample], span: PlacedSpan, band: GradientBand) -> Bool {
+  require span.end <= curve.size
+
+  enough = if band.chord is some(chord) { 2 * i128(chord) } else { 1 }
+
+  // No step in the span went back, so its two ends alone tell how far the bolt turned there.
+  span.first < span.end and turn(curve[span.first], curve[span.end - 1]) >= enough
+}
+
+// It holds the sum of any two Ints.
+type WideAngle = i128 where -(1 << 64) <= it <= 1 << 64
+
+// Where the span lies on one curve.
+data PlacedSpan {
+  // Its ends, as the curve's own angles and not as counted ones.
+  min_angle: WideAngle,
+  max_angle: WideAngle,
+  // The samples `first..end` run from the first that's in the span to the last, and are empty if
+  // there's none. One between those two may have strayed out of it.
+  first: Size,
+  end: Size,
+}
+
+fn place_span(curve: [Sample], start: Size, limits: Limits) -> PlacedSpan {
+  require start < curve.size and limits.min <= limits.max
+
+  claim is_placed(result, curve, start, limits)
+
+  origin = i128(curve[start].angle)
+  var span = PlacedSpan {
+    min_angle: origin + limits.min,
+    max_angle: origin + limits.max,
+    first: start,
+    end: curve.size,
+  }
+
+  while span.first < span.end and not span.has(curve[span.first]) { span.first += 1 }
+  while span.first < span.end and not span.has(curve[span.end - 1]) { span.end -= 1 }
+  span
+}
+
+fn PlacedSpan.has(self, sample: Sample) -> Bool { @min_angle <= sample.angle <= @max_angle }
+
+// Whether the step that ends at sample `at` lies between two samples in the span, or joins two.
+fn PlacedSpan.surrounds_step(self, at: Size) -> Bool { @first < at < @end }
+
+// Whether the step that ends at sample `at` goes back where it mustn't.
+fn PlacedSpan.is_turned_back(self, curve: [Sample], at: Size) -> Bool {
+  require 0 < at < curve.size
+
+  from = curve[at - 1]
+  to = curve[at]
+  if to.angle >= from.angle { return false }
+
+  touches_span = from.angle >= @min_angle and to.angle <= @max_angle
+
+  // Between two samples in the span, any step back counts, or straying out could hide a fault.
+  touches_span or @surrounds_step(at)
+}
+
+// How much of the span a step turns forward through. It's 0 or less for any other step.
+fn PlacedSpan.turned_through(self, from: Sample, to: Sample) -> i128 {
+  min(i128(to.angle), @max_angle) - max(i128(from.angle), @min_angle)
+}
+
+// The samples `first..end` that gradients are taken from, which are those in the span that are a
+// chord or more behind the one being judged. Each sets a least and a most torque for later samples,
+// along lines with the band's two slopes. Lines of one slope never cross, so only the tightest of
+// each has to be tried: `floor` sets the highest least, and `ceiling` the lowest most. That keeps
+// the time from growing with the chord.
+data Anchors { first: Size, end: Size, floor: Size, ceiling: Size }
 
 // Takes in the samples that are now a chord or more behind sample `at`.
-fn Starts.advance(edit self, curve: [Sample], at: Size, chord: Int, band: GradientBand) {
+fn Anchors.advance(edit self, curve: [Sample], at: Size, chord: Int, band: GradientBand) {
   proved require chord >= 1 and band.rise.min <= band.rise.max
   proved require @end <= at and goes_forward(curve, @first, at + 1)
   proved require has_tightest(self, curve, band)
@@ -410,8 +511,8 @@ fn Starts.advance(edit self, curve: [Sample], at: Size, chord: Int, band: Gradie
   }
 }
 
-// Finds the latest start whose gradient to sample `at` is outside the band.
-fn Starts.find_fault(self, curve: [Sample], at: Size, band: GradientBand) -> Failure? {
+// Finds the latest anchor whose gradient to sample `at` is outside the band.
+fn Anchors.find_fault(self, curve: [Sample], at: Size, band: GradientBand) -> Failure? {
   proved require @end <= at and goes_forward(curve, @first, at + 1)
   proved require has_tightest(self, curve, band)
 
@@ -439,14 +540,6 @@ fn Starts.find_fault(self, curve: [Sample], at: Size, band: GradientBand) -> Fai
   }
 
   none
-}
-
-fn Limits.has(self, reading: i128) -> Bool { @min <= reading <= @max }
-
-// How much of the span lies between the two samples. It's 0 if they only touch it, and less if they
-// miss it.
-fn overlap(span: Limits, origin: Sample, low: Sample, high: Sample) -> i128 {
-  min(turn(origin, high), span.max) - max(turn(origin, low), span.min)
 }
 
 // Compares rise / run with the band by cross-multiplying, so nothing is rounded. At a standing
@@ -766,22 +859,63 @@ spec fn is_gradient_fault(reason: Reason, from: Sample, to: Sample, band: Gradie
   }
 }
 
-// The rest is only for proving that Starts can stand for all of its samples.
+// The rest only helps to prove the gradient's verdict.
+
+spec fn is_placed(span: PlacedSpan, curve: [Sample], start: Int, limits: Limits) -> Bool {
+  0 <= start < curve.size
+    and start <= span.first <= span.end <= curve.size
+    and span.min_angle == curve[start].angle + limits.min
+    and span.max_angle == curve[start].angle + limits.max
+    and limits.min <= limits.max
+    and (every i in start..curve.size {
+      if is_in_span(curve, start, limits, i) { span.first <= i < span.end }
+    })
+    and if span.first < span.end {
+      is_in_span(curve, start, limits, span.first)
+        and is_in_span(curve, start, limits, span.end - 1)
+    }
+}
+
+// Whether no sample before `at` breaks a rule, so that the angle hasn't gone back in the span.
+spec fn is_good_before(
+  curve: [Sample],
+  start: Int,
+  span: PlacedSpan,
+  band: GradientBand,
+  at: Int,
+) -> Bool {
+  keeps_to_band(curve, start, band, at) and goes_forward(curve, span.first, min(at, span.end))
+}
+
+// The gradient's verdict, but for whether enough was measured.
+spec fn is_verdict_on_steps(
+  verdict: Verdict,
+  curve: [Sample],
+  start: Int,
+  span: PlacedSpan,
+  band: GradientBand,
+) -> Bool {
+  if verdict is :passed {
+    is_good_before(curve, start, span, band, curve.size)
+  } else {
+    is_gradient_verdict(verdict, curve, start, band)
+  }
+}
 
 // Where a line through the sample, with this rise, meets angle 0. It's scaled by `per_angle`.
 spec fn intercept(sample: Sample, rise: Int, band: GradientBand) -> Int {
   sample.torque * band.per_angle - sample.angle * rise
 }
 
-spec fn has_tightest(starts: Starts, curve: [Sample], band: GradientBand) -> Bool {
-  starts.first <= starts.end <= curve.size
-    and starts.first <= starts.floor <= max(starts.first, starts.end - 1)
-    and starts.first <= starts.ceiling <= max(starts.first, starts.end - 1)
-    and every i in starts.first..starts.end {
+spec fn has_tightest(anchors: Anchors, curve: [Sample], band: GradientBand) -> Bool {
+  anchors.first <= anchors.end <= curve.size
+    and anchors.first <= anchors.floor <= max(anchors.first, anchors.end - 1)
+    and anchors.first <= anchors.ceiling <= max(anchors.first, anchors.end - 1)
+    and every i in anchors.first..anchors.end {
       intercept(curve[i], band.rise.min, band)
-          <= intercept(curve[starts.floor], band.rise.min, band)
+          <= intercept(curve[anchors.floor], band.rise.min, band)
         and intercept(curve[i], band.rise.max, band)
-          >= intercept(curve[starts.ceiling], band.rise.max, band)
+          >= intercept(curve[anchors.ceiling], band.rise.max, band)
     }
 }
 
