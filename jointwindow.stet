@@ -194,7 +194,7 @@ pub fn judge(curve: [Sample], windows: Spec) -> Report fails SpecError {
   start = curve.find_where(sample => sample.torque >= windows.threshold_torque) else {
     unreached = failed_at(curve.size - 1, :threshold_not_reached)
     return Report {
-      torque: judge_torque(curve, windows.final_torque),
+      torque: judge_torque(curve, none, windows),
       angle: unreached,
       gradient: unreached,
       threshold_sample: none,
@@ -205,7 +205,7 @@ pub fn judge(curve: [Sample], windows: Spec) -> Report fails SpecError {
   shut_off = find_shut_off(curve, start, windows)
   cut = curve[..shut_off + 1]
   Report {
-    torque: judge_snug_torque(cut, start, windows),
+    torque: judge_torque(cut, start, windows),
     angle: judge_angle(cut, start, windows.final_angle),
     gradient: judge_gradient(cut, start, windows.gradient),
     threshold_sample: start,
@@ -248,50 +248,63 @@ fn find_shut_off(curve: [Sample], start: Size, windows: Spec) -> Size {
 
 fn failed_at(sample: Size, reason: Reason) -> Verdict { :failed(Failure { reason, sample }) }
 
-fn judge_torque(curve: [Sample], limits: Limits) -> Verdict {
-  require not curve.is_empty()
+// Holds the torque to its limits, and then fails it if it was lost. `start` is none if the
+// threshold was never reached.
+fn judge_torque(curve: [Sample], start: Size?, windows: Spec) -> Verdict {
+  require not curve.is_empty() and windows.gradient.span.max >= 0
+  require if start is some(at) { at < curve.size }
 
-  claim is_final_verdict(result, torques_of(curve), 0, limits)
+  claim if start is some(at) {
+    is_torque_verdict(result, curve, at, windows)
+  } else {
+    is_limits_verdict(result, torques_of(curve), 0, windows.final_torque)
+  }
 
-  judge_final(curve, 0, limits, sample => sample.torque)
+  verdict = judge_limits(curve, 0, windows.final_torque, sample => sample.torque)
+  if verdict is :passed and find_lost_torque(curve, start, windows) is some(at) {
+    return failed_at(at, :torque_lost)
+  }
+
+  verdict
 }
 
-// Judges the torque of a bolt that reached the threshold. Once it has been past the span, it
-// mustn't fall below the threshold again.
-fn judge_snug_torque(curve: [Sample], start: Size, windows: Spec) -> Verdict {
-  require start < curve.size
+// Finds the first sample that's below the threshold once the bolt has been past the span.
+fn find_lost_torque(curve: [Sample], start: Size?, windows: Spec) -> Size? {
+  require if start is some(at) { at < curve.size }
 
-  claim is_snug_torque_verdict(result, curve, start, windows)
-
-  verdict = judge_torque(curve, windows.final_torque)
-  if verdict is not :passed { return verdict }
-
-  var past = start + 1
-  while past < curve.size and turn(curve[start], curve[past]) <= windows.gradient.span.max {
-    past += 1
-  }
-
+  past = try find_past_span(curve, try start, windows.gradient.span)
   for at in past..curve.size {
-    if curve[at].torque < windows.threshold_torque { return failed_at(at, :torque_lost) }
+    if curve[at].torque < windows.threshold_torque { return at }
   }
 
-  :passed
+  none
 }
 
 fn judge_angle(curve: [Sample], start: Size, limits: Limits) -> Verdict {
   require start < curve.size
 
-  claim is_final_verdict(result, counted_angles(curve, start), start, limits)
+  claim is_limits_verdict(result, counted_angles(curve, start), start, limits)
 
-  judge_final(curve, start, limits, sample => turn(curve[start], sample))
+  judge_limits(curve, start, limits, sample => turn(curve[start], sample))
 }
 
 // An i128 holds the difference of any two Ints.
 fn turn(from: Sample, to: Sample) -> i128 { i128(to.angle) - from.angle }
 
+// Finds the first sample whose counted angle is past the span.
+fn find_past_span(curve: [Sample], start: Size, span: Limits) -> Size? {
+  require start < curve.size
+
+  for at in start..curve.size {
+    if turn(curve[start], curve[at]) > span.max { return at }
+  }
+
+  none
+}
+
 // Holds every reading to the upper limit, and the last one to the lower limit too. Only the samples
 // from `start` on have a reading.
-fn judge_final(
+fn judge_limits(
   curve: [Sample],
   start: Size,
   limits: Limits,
@@ -331,11 +344,7 @@ fn judge_gradient(curve: [Sample], start: Size, band: GradientBand) -> Verdict {
   if verdict is not :passed or is_enough_measured(curve, span, band) { return verdict }
 
   // Too little was measured, and that mustn't count as a pass.
-  for at in start..curve.size {
-    if turn(curve[start], curve[at]) > band.span.max { return failed_at(at, :no_gradient) }
-  }
-
-  failed_at(curve.size - 1, :no_gradient)
+  failed_at(find_past_span(curve, start, band.span) else curve.size - 1, :no_gradient)
 }
 
 // With no chord, fails the first step that turns back, or that's in the span and outside the band.
@@ -616,13 +625,13 @@ internal spec fn is_report_of(report: Report, curve: [Sample], windows: Spec) ->
   if report.threshold_sample is some(start) {
     is_threshold_sample(curve, start, windows.threshold_torque)
       and is_shut_off(curve, start, windows, shut_off)
-      and is_snug_torque_verdict(report.torque, cut, start, windows)
-      and is_final_verdict(report.angle, counted_angles(cut, start), start, windows.final_angle)
+      and is_torque_verdict(report.torque, cut, start, windows)
+      and is_limits_verdict(report.angle, counted_angles(cut, start), start, windows.final_angle)
       and is_gradient_verdict(report.gradient, cut, start, windows.gradient)
   } else {
     (every sample in curve { sample.torque < windows.threshold_torque })
       and shut_off == curve.size - 1
-      and is_final_verdict(report.torque, torques_of(curve), 0, windows.final_torque)
+      and is_limits_verdict(report.torque, torques_of(curve), 0, windows.final_torque)
       and is_failure(report.angle, :threshold_not_reached, curve.size - 1)
       and is_failure(report.gradient, :threshold_not_reached, curve.size - 1)
   }
@@ -672,8 +681,8 @@ spec fn counted_angles(curve: [Sample], start: Int) -> [Int] {
   curve.map(sample => sample.angle - origin.angle)
 }
 
-// What a final torque's or angle's limits have to say, when the readings count from `start` on.
-spec fn is_final_verdict(verdict: Verdict, readings: [Int], start: Int, limits: Limits) -> Bool {
+// What the torque's or the angle's limits have to say, when the readings count from `start` on.
+spec fn is_limits_verdict(verdict: Verdict, readings: [Int], start: Int, limits: Limits) -> Bool {
   if not (0 <= start < readings.size) { return false }
   last = readings.size - 1
   is_never_above = every i in start..readings.size { readings[i] <= limits.max }
@@ -690,20 +699,15 @@ spec fn is_final_verdict(verdict: Verdict, readings: [Int], start: Int, limits: 
 }
 
 // What the torque window has to say, when the sample at `start` reached the threshold.
-spec fn is_snug_torque_verdict(
-  verdict: Verdict,
-  curve: [Sample],
-  start: Int,
-  windows: Spec,
-) -> Bool {
+spec fn is_torque_verdict(verdict: Verdict, curve: [Sample], start: Int, windows: Spec) -> Bool {
   if verdict is :failed(failure) and failure.reason is :torque_lost {
-    is_final_verdict(:passed, torques_of(curve), 0, windows.final_torque)
+    is_limits_verdict(:passed, torques_of(curve), 0, windows.final_torque)
       and failure.measured_from is none
       and failure.sample is some(at)
       and is_torque_lost(curve, start, windows, at)
       and every i in 0..at { not is_torque_lost(curve, start, windows, i) }
   } else {
-    is_final_verdict(verdict, torques_of(curve), 0, windows.final_torque)
+    is_limits_verdict(verdict, torques_of(curve), 0, windows.final_torque)
       and if verdict is :passed {
         every i in 0..curve.size { not is_torque_lost(curve, start, windows, i) }
       }

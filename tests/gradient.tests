@@ -87,3 +87,8 @@ test "a span with no gradient in it fails where the curve passed it or stopped" 
   expect gradient_after_threshold([(200, 2200), (200, 2200)]) == failure(:no_gradient, 2)
   expect gradient_after_threshold([(50, 1300)]) == failure(:no_gradient, 1)
 }
+
+test "a sample on the span's end, or one before the threshold, isn't named as past the span" {
+  expect judge_points([(900, 0), (0, 1000), (400, 3400), (401, 3406), (500, 4000)]).gradient
+    == failure(:no_gradient, 3)
+}
