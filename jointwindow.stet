@@ -9,6 +9,9 @@ must be proved
 must not panic
 must terminate
 
+// The claims are written in these terms. They share no code with what they check.
+part rules/refusals, rules/report, rules/gradient, proofs/gradient
+
 import json { Json }
 
 pub data Sample { torque: Int, angle: Int }
@@ -561,371 +564,4 @@ fn gradient_fault(from: Sample, to: Sample, band: GradientBand) -> Reason? {
   if scaled_rise < run * band.rise.min { return :too_low }
   if scaled_rise > run * band.rise.max { return :too_high }
   none
-}
-
-// The claims above are written in these terms. They share no code with what they check.
-
-internal spec fn is_sound(windows: Spec) -> Bool {
-  band = windows.gradient
-  0 <= band.span.min < band.span.max
-    and band.per_angle > 0
-    and band.span.min < windows.final_angle.max
-    and windows.threshold_torque <= windows.final_torque.max
-    and every limits in [windows.final_torque, windows.final_angle, band.rise] {
-      limits.min <= limits.max
-    }
-    and (if windows.release is some(release) { 0 <= 4 * release <= windows.final_angle.max })
-    and if band.chord is some(chord) { chord > 0 and has_room_for(windows, 4 * chord) }
-}
-
-// Whether this much angle fits in the span, before the largest final angle.
-spec fn has_room_for(windows: Spec, angle: Int) -> Bool {
-  span = windows.gradient.span
-  span.min + angle <= span.max and span.min + angle <= windows.final_angle.max
-}
-
-// Whether the spec has this fault, and none that comes before it in SpecError.
-internal spec fn is_first_fault(windows: Spec, problem: SpecError) -> Bool {
-  has_fault(windows, problem) and every other: SpecError {
-    if has_fault(windows, other) { Int(problem) <= Int(other) }
-  }
-}
-
-spec fn has_fault(windows: Spec, problem: SpecError) -> Bool {
-  band = windows.gradient
-  match problem {
-    :unknown_joint => false
-    :torque_limits => not (windows.final_torque.min <= windows.final_torque.max)
-    :angle_limits => not (windows.final_angle.min <= windows.final_angle.max)
-    :gradient_span => not (0 <= band.span.min < band.span.max)
-    :gradient_rise => not (band.rise.min <= band.rise.max)
-    :gradient_per_angle => not (band.per_angle > 0)
-    :span_past_angle => not (band.span.min < windows.final_angle.max)
-    :threshold_above_torque => not (windows.threshold_torque <= windows.final_torque.max)
-    :chord_too_short => band.chord is some(chord) and not (chord > 0)
-    :chord_too_long => band.chord is some(chord) and not has_room_for(windows, 4 * chord)
-    :negative_release => windows.release is some(release) and not (release >= 0)
-    :release_too_long =>
-      windows.release is some(release) and not (4 * release <= windows.final_angle.max)
-  }
-}
-
-internal spec fn is_report_of(report: Report, curve: [Sample], windows: Spec) -> Bool {
-  if curve.size == 0 {
-    return report.threshold_sample is none
-      and report.shut_off_sample is none
-      and is_failure(report.torque, :empty_curve, none)
-      and is_failure(report.angle, :empty_curve, none)
-      and is_failure(report.gradient, :empty_curve, none)
-  }
-
-  shut_off = report.shut_off_sample else return false
-  if shut_off >= curve.size { return false }
-  cut = curve[..shut_off + 1]
-  if report.threshold_sample is some(start) {
-    is_threshold_sample(curve, start, windows.threshold_torque)
-      and is_shut_off(curve, start, windows, shut_off)
-      and is_torque_verdict(report.torque, cut, start, windows)
-      and is_limits_verdict(report.angle, counted_angles(cut, start), start, windows.final_angle)
-      and is_gradient_verdict(report.gradient, cut, start, windows.gradient)
-  } else {
-    (every sample in curve { sample.torque < windows.threshold_torque })
-      and shut_off == curve.size - 1
-      and is_limits_verdict(report.torque, torques_of(curve), 0, windows.final_torque)
-      and is_failure(report.angle, :threshold_not_reached, curve.size - 1)
-      and is_failure(report.gradient, :threshold_not_reached, curve.size - 1)
-  }
-}
-
-spec fn is_shut_off(curve: [Sample], start: Int, windows: Spec, at: Int) -> Bool {
-  last = curve.size - 1
-  release = windows.release else return at == last
-  if not is_in_tail(curve, start, release, last) { return at == last }
-  is_in_tail(curve, start, release, at) and every i in 0..curve.size {
-    if is_in_tail(curve, start, release, i) { outranks(curve, at, i) }
-  }
-}
-
-// Whether no sample from `at` on is more than the release behind one from `start` on.
-spec fn is_in_tail(curve: [Sample], start: Int, release: Int, at: Int) -> Bool {
-  0 <= start and 0 <= at < curve.size and every i in at..curve.size {
-    every j in start..curve.size { curve[j].angle <= curve[i].angle + release }
-  }
-}
-
-// Whether sample `at` has more torque than the other, or as much and isn't earlier.
-spec fn outranks(curve: [Sample], at: Int, other: Int) -> Bool {
-  0 <= at < curve.size
-    and 0 <= other < curve.size
-    and (curve[at].torque > curve[other].torque
-      or (curve[at].torque == curve[other].torque and at >= other))
-}
-
-spec fn is_failure(verdict: Verdict, reason: Reason, sample: Int?) -> Bool {
-  verdict is :failed(failure)
-    and failure.reason == reason
-    and failure.sample == sample
-    and failure.measured_from is none
-}
-
-spec fn is_threshold_sample(curve: [Sample], at: Int, threshold: Int) -> Bool {
-  0 <= at < curve.size
-    and curve[at].torque >= threshold
-    and every i in 0..at { curve[i].torque < threshold }
-}
-
-spec fn torques_of(curve: [Sample]) -> [Int] { curve.map(sample => sample.torque) }
-
-spec fn counted_angles(curve: [Sample], start: Int) -> [Int] {
-  origin = curve.get(start) else return []
-  curve.map(sample => sample.angle - origin.angle)
-}
-
-// What the torque's or the angle's limits have to say, when the readings count from `start` on.
-spec fn is_limits_verdict(verdict: Verdict, readings: [Int], start: Int, limits: Limits) -> Bool {
-  if not (0 <= start < readings.size) { return false }
-  last = readings.size - 1
-  is_never_above = every i in start..readings.size { readings[i] <= limits.max }
-  :failed(failure) = verdict else return is_never_above and readings[last] >= limits.min
-  at = failure.sample else return false
-  start <= at <= last and failure.measured_from is none and match failure.reason {
-    :too_high => readings[at] > limits.max and every i in start..at { readings[i] <= limits.max }
-    :too_low => is_never_above
-      and (every i in at..readings.size { readings[i] < limits.min })
-      and ((at > start and readings[at - 1] >= limits.min)
-        or (at == last and every i in start..last { readings[i] < limits.min }))
-    else => false
-  }
-}
-
-// What the torque window has to say, when the sample at `start` reached the threshold.
-spec fn is_torque_verdict(verdict: Verdict, curve: [Sample], start: Int, windows: Spec) -> Bool {
-  if verdict is :failed(failure) and failure.reason is :torque_lost {
-    is_limits_verdict(:passed, torques_of(curve), 0, windows.final_torque)
-      and failure.measured_from is none
-      and failure.sample is some(at)
-      and is_torque_lost(curve, start, windows, at)
-      and every i in 0..at { not is_torque_lost(curve, start, windows, i) }
-  } else {
-    is_limits_verdict(verdict, torques_of(curve), 0, windows.final_torque)
-      and if verdict is :passed {
-        every i in 0..curve.size { not is_torque_lost(curve, start, windows, i) }
-      }
-  }
-}
-
-// Whether sample `at` is below the threshold, and the bolt has been past the span by then.
-spec fn is_torque_lost(curve: [Sample], start: Int, windows: Spec, at: Int) -> Bool {
-  0 <= start < at < curve.size
-    and curve[at].torque < windows.threshold_torque
-    and any i in start + 1..=at {
-      curve[i].angle - curve[start].angle > windows.gradient.span.max
-    }
-}
-
-// What the gradient window has to say, when angle is counted from the sample at `start`.
-spec fn is_gradient_verdict(
-  verdict: Verdict,
-  curve: [Sample],
-  start: Int,
-  band: GradientBand,
-) -> Bool {
-  :failed(failure) = verdict
-    else return keeps_to_band(curve, start, band, curve.size) and has_gradient(curve, start, band)
-
-  at = failure.sample else return false
-  0 <= start <= at < curve.size
-    and (failure.measured_from is not none)
-      == (band.chord is not none and failure.reason is :too_low | :too_high)
-    and if failure.reason is :no_gradient {
-      keeps_to_band(curve, start, band, curve.size)
-        and not has_gradient(curve, start, band)
-        and (every i in start..at { curve[i].angle - curve[start].angle <= band.span.max })
-        and (at == curve.size - 1 or curve[at].angle - curve[start].angle > band.span.max)
-    } else {
-      keeps_to_band(curve, start, band, at) and is_first_reason(failure, curve, start, band, at)
-    }
-}
-
-// Whether sample `at` breaks the rule that the failure gives, and none that comes before that one.
-spec fn is_first_reason(
-  failure: Failure,
-  curve: [Sample],
-  start: Int,
-  band: GradientBand,
-  at: Int,
-) -> Bool {
-  if turns_back(curve, start, band.span, at) { return failure.reason is :turned_back }
-  if failure.reason is :gap {
-    return are_in_band(curve, start, band, 0, at) and is_gap(curve, start, band, at)
-  }
-
-  from: Int = failure.measured_from else at - 1
-  is_taken(curve, start, band, from, at)
-    and is_gradient_fault(failure.reason, curve[from], curve[at], band)
-    and are_in_band(curve, start, band, from + 1, at)
-}
-
-internal spec fn is_in_span(curve: [Sample], start: Int, span: Limits, at: Int) -> Bool {
-  0 <= start <= at < curve.size and span.min <= curve[at].angle - curve[start].angle <= span.max
-}
-
-// Whether the step that ends at sample `at` comes after the threshold sample, and either has a
-// sample in the span, goes from past the span to before it, or lies between two samples in it.
-spec fn is_judged_step(curve: [Sample], start: Int, span: Limits, at: Int) -> Bool {
-  0 <= start < at < curve.size
-    and (is_in_span(curve, start, span, at - 1)
-      or is_in_span(curve, start, span, at)
-      or (curve[at - 1].angle - curve[start].angle > span.max
-        and curve[at].angle - curve[start].angle < span.min)
-      or ((any i in 0..at { is_in_span(curve, start, span, i) })
-        and any i in at..curve.size { is_in_span(curve, start, span, i) }))
-}
-
-spec fn turns_back(curve: [Sample], start: Int, span: Limits, at: Int) -> Bool {
-  is_judged_step(curve, start, span, at) and curve[at].angle < curve[at - 1].angle
-}
-
-// Whether the step that ends at sample `at` turns forward through more than a chord of the span.
-spec fn is_gap(curve: [Sample], start: Int, band: GradientBand, at: Int) -> Bool {
-  chord = band.chord else return false
-  if not (0 <= start < at < curve.size) { return false }
-  entered = max(curve[at - 1].angle, curve[start].angle + band.span.min)
-  left = min(curve[at].angle, curve[start].angle + band.span.max)
-  entered + chord < left
-}
-
-// Whether a gradient is taken between these two samples.
-spec fn is_taken(curve: [Sample], start: Int, band: GradientBand, from: Int, to: Int) -> Bool {
-  from < to
-    and is_in_span(curve, start, band.span, from)
-    and is_in_span(curve, start, band.span, to)
-    and if band.chord is some(chord) {
-      curve[from].angle + chord <= curve[to].angle
-    } else {
-      from + 1 == to
-    }
-}
-
-// Whether each gradient that's taken to sample `to`, from `earliest` or later, is in the band.
-spec fn are_in_band(
-  curve: [Sample],
-  start: Int,
-  band: GradientBand,
-  earliest: Int,
-  to: Int,
-) -> Bool {
-  every from in earliest..to {
-    if is_taken(curve, start, band, from, to) { is_in_band(curve[from], curve[to], band) }
-  }
-}
-
-// Whether the bolt turned forward between two samples in the span, by two chords if it has one.
-internal spec fn has_gradient(curve: [Sample], start: Int, band: GradientBand) -> Bool {
-  any j in 0..curve.size {
-    any i in 0..j {
-      is_in_span(curve, start, band.span, i)
-        and is_in_span(curve, start, band.span, j)
-        and curve[i].angle < curve[j].angle
-        and if band.chord is some(chord) { curve[i].angle + 2 * chord <= curve[j].angle }
-    }
-  }
-}
-
-// Whether none of the first `count` samples breaks a rule.
-internal spec fn keeps_to_band(
-  curve: [Sample],
-  start: Int,
-  band: GradientBand,
-  count: Int,
-) -> Bool {
-  every at in 1..min(count, curve.size) {
-    not turns_back(curve, start, band.span, at)
-      and are_in_band(curve, start, band, 0, at)
-      and not is_gap(curve, start, band, at)
-  }
-}
-
-// rise.min / per_angle <= rise / run <= rise.max / per_angle, in unlimited integers.
-spec fn is_in_band(from: Sample, to: Sample, band: GradientBand) -> Bool {
-  run = to.angle - from.angle
-  rise = to.torque - from.torque
-  run >= 0 and run * band.rise.min <= rise * band.per_angle <= run * band.rise.max
-}
-
-spec fn is_gradient_fault(reason: Reason, from: Sample, to: Sample, band: GradientBand) -> Bool {
-  run = to.angle - from.angle
-  rise = to.torque - from.torque
-  match reason {
-    :too_low => run >= 0 and rise * band.per_angle < run * band.rise.min
-    :too_high => run >= 0 and rise * band.per_angle > run * band.rise.max
-    else => false
-  }
-}
-
-// The rest only helps to prove the gradient's verdict.
-
-spec fn is_placed(span: PlacedSpan, curve: [Sample], start: Int, limits: Limits) -> Bool {
-  0 <= start < curve.size
-    and start <= span.first <= span.end <= curve.size
-    and span.min_angle == curve[start].angle + limits.min
-    and span.max_angle == curve[start].angle + limits.max
-    and limits.min <= limits.max
-    and (every i in start..curve.size {
-      if is_in_span(curve, start, limits, i) { span.first <= i < span.end }
-    })
-    and if span.first < span.end {
-      is_in_span(curve, start, limits, span.first)
-        and is_in_span(curve, start, limits, span.end - 1)
-    }
-}
-
-// Whether no sample before `at` breaks a rule, so that the angle hasn't gone back in the span.
-spec fn is_good_before(
-  curve: [Sample],
-  start: Int,
-  span: PlacedSpan,
-  band: GradientBand,
-  at: Int,
-) -> Bool {
-  keeps_to_band(curve, start, band, at) and goes_forward(curve, span.first, min(at, span.end))
-}
-
-// The gradient's verdict, but for whether enough was measured.
-spec fn is_verdict_on_steps(
-  verdict: Verdict,
-  curve: [Sample],
-  start: Int,
-  span: PlacedSpan,
-  band: GradientBand,
-) -> Bool {
-  if verdict is :passed {
-    is_good_before(curve, start, span, band, curve.size)
-  } else {
-    is_gradient_verdict(verdict, curve, start, band)
-  }
-}
-
-// Where a line through the sample, with this rise, meets angle 0. It's scaled by `per_angle`.
-spec fn intercept(sample: Sample, rise: Int, band: GradientBand) -> Int {
-  sample.torque * band.per_angle - sample.angle * rise
-}
-
-spec fn has_tightest(anchors: Anchors, curve: [Sample], band: GradientBand) -> Bool {
-  anchors.first <= anchors.end <= curve.size
-    and anchors.first <= anchors.floor <= max(anchors.first, anchors.end - 1)
-    and anchors.first <= anchors.ceiling <= max(anchors.first, anchors.end - 1)
-    and every i in anchors.first..anchors.end {
-      intercept(curve[i], band.rise.min, band)
-          <= intercept(curve[anchors.floor], band.rise.min, band)
-        and intercept(curve[i], band.rise.max, band)
-          >= intercept(curve[anchors.ceiling], band.rise.max, band)
-    }
-}
-
-// Whether the angle never goes back among the samples `first..end`.
-spec fn goes_forward(curve: [Sample], first: Int, end: Int) -> Bool {
-  0 <= first and end <= curve.size and every j in first..end {
-    every i in first..j { curve[i].angle <= curve[j].angle }
-  }
 }
