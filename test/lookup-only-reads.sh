@@ -13,6 +13,7 @@ station() {
   cat <<STET
 import io
 import jointwindow { GradientBand, Limits, Sample, Spec }
+import web
 
 const wide = Limits { min: 0, max: 100 }
 const bolt = Spec {
@@ -78,5 +79,8 @@ expect effect-not-allowed 'io.remove("joints.txt"); specs.get(id)'
 
 expect accepted 'Joints.find(id)'
 expect effect-not-allowed 'Joints.remove(id)'
+
+# README.md gives this as a limit, though a GET only reads.
+expect effect-not-allowed '_ = web.Client { site: web.site("https://example.com") }.get("/"); bolt'
 
 exit $status

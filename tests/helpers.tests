@@ -2,8 +2,8 @@
 // sees only the package's public names.
 import jointwindow { Failure, GradientBand, Limits, Reason, Report, Sample, Spec, Verdict }
 
-// README.md's head bolt, with no chord and no release. It ends at 40 to 50 Nm, 50 to 70 degrees
-// past 10 Nm, and rises by 0.4 to 0.8 Nm a degree from 10 to 40 degrees.
+// README.md's head bolt, without its chord and its release. It ends at 40 to 50 Nm, 50 to 70
+// degrees past 10 Nm, and rises by 0.4 to 0.8 Nm a degree from 10 to 40 degrees.
 pub const head_bolt = Spec {
   final_torque: Limits { min: 4000, max: 5000 },
   threshold_torque: 1000,
