@@ -323,7 +323,6 @@ pub fn met_spec_is_not_out_of_reach(curve: [Sample], windows: Spec, start: Size)
     curve[start].torque > windows.final_torque.max
   }
 
-  proof if is_good { angles_stay_in_order(curve, start, curve.size - 1) }
   judge(curve, windows)
 }
 

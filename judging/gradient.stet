@@ -91,8 +91,9 @@ fn judge_chords(
     if span.turned_through(curve[at - 1], curve[at]) > chord { return failed_at(at, :gap) }
 
     // This sample broke none of the three rules.
-    prove not turns_back(curve, start, band.span, at) and not is_gap(curve, start, band, at)
-    prove are_in_band(curve, start, band, 0, at)
+    prove not turns_back(curve, start, band.span, at)
+      and are_in_band(curve, start, band, 0, at)
+      and not is_gap(curve, start, band, at)
   }
 
   :passed
